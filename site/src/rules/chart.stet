@@ -1,0 +1,78 @@
+// The chart of taxes and festivals, and the circles on it. Everything is a whole number, so a
+// decree that's on a circle's edge is exactly on it.
+
+pub const last_step = 12
+const percent_per_step = 5
+
+pub type Step = Int where 0 <= it <= last_step
+
+// A point on the chart is a decree, or a courtier's ideal.
+pub data Point { tax: Step, festivals: Step }
+
+// A circle's width is its diameter in steps, which allows for a radius such as two and a half.
+pub type Width = Int where 1 <= it <= last_step
+pub data Circle { center: Point, width: Width }
+
+pub const all_points: List<Point> = list_points()
+
+fn list_points() -> List<Point> {
+  var points = List<Point>()
+  for festivals in 0..=last_step {
+    for tax in 0..=last_step { points.push(Point { tax, festivals }) }
+  }
+
+  points
+}
+
+pub fn Point.tax_percent(self) -> Int { @tax * percent_per_step }
+
+pub fn Point.describe(self) -> Text {
+  "{@tax_percent()}% tax, {@festivals.with_noun("festival day", "festival days")}"
+}
+
+// A move that would leave the chart stops at its edge.
+pub fn Point.moved(self, right: i8, up: i8) -> Point {
+  Point {
+    tax: (@tax + right).clamp(0, last_step),
+    festivals: (@festivals + up).clamp(0, last_step),
+  }
+}
+
+pub fn Circle.contains(self, point: Point) -> Bool {
+  claim result == is_within(self, point)
+
+  across = point.tax - @center.tax
+  up = point.festivals - @center.festivals
+  4 * (across * across + up * up) <= @width * @width
+}
+
+// The rule as the brief gives it: a point is outside only if it's strictly farther from the center
+// than the radius is. The lengths are in half steps, in which the radius is the width.
+pub spec fn is_within(circle: Circle, point: Point) -> Bool {
+  across = 2 * point.tax - 2 * circle.center.tax
+  up = 2 * point.festivals - 2 * circle.center.festivals
+  not (across * across + up * up > circle.width * circle.width)
+}
+
+// How many notches the throne stands at, for this decree.
+pub fn height_at(circles: [Circle], decree: Point) -> Int {
+  claim result == circles.count(circle => is_within(circle, decree))
+  claim 0 <= result <= circles.size
+
+  circles.count(circle => circle.contains(decree))
+}
+
+pub fn Circle.contains_any(self, decrees: [Point]) -> Bool {
+  claim result == (any decree in decrees { is_within(self, decree) })
+
+  decrees.any(decree => @contains(decree))
+}
+
+// Whether the decrees together please everyone at least once.
+pub fn covers(decrees: [Point], circles: [Circle]) -> Bool {
+  claim result == (every circle in circles {
+    any decree in decrees { is_within(circle, decree) }
+  })
+
+  circles.all(circle => circle.contains_any(decrees))
+}
