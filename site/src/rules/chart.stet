@@ -30,6 +30,9 @@ pub fn Point.describe(self) -> Text {
   "{@tax_percent()}% tax, {@festivals.with_noun("festival day", "festival days")}"
 }
 
+// Whether the point is off the chart's rim.
+pub fn Point.is_inland(self) -> Bool { 0 < @tax < last_step and 0 < @festivals < last_step }
+
 // A move that would leave the chart stops at its edge.
 pub fn Point.moved(self, right: i8, up: i8) -> Point {
   Point {
