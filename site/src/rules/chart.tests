@@ -1,4 +1,4 @@
-fn at(tax: Step, festivals: Step) -> Point { Point { tax, festivals } }
+import ./samples { at }
 
 test "a circle's edge is inside it, and the next step is not" {
   circle = Circle { center: at(6, 6), width: 10 }
