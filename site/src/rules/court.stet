@@ -60,9 +60,11 @@ fn random_circle_around(decree: Point, courtier: Courtier, edit rng: Rng) -> Cir
   Circle { center: centers[rng.below(centers.size)], width }
 }
 
-// Three courtiers who need three decrees would never overlap, so the smallest court needs just two.
+// Two courtiers with one ideal would hide each other on the chart. Three who need three decrees
+// would never overlap, so the smallest court needs just two.
 fn Court.is_fun(self) -> Bool {
-  decrees_needed(@circles) == min(decree_count, @circles.size - 1)
+  Set.of(@circles.map(circle => circle.center)).size == @circles.size
+    and decrees_needed(@circles) == min(decree_count, @circles.size - 1)
 }
 
 // The fewest decrees that please a court, given that three do.

@@ -17,6 +17,7 @@ test "the first courts of each realm are fun, and all differ" {
   for number in 1..=25 {
     court = deal(realm, number)
     expect court.is_fun()
+    expect court.circles.all(a => court.circles.count(b => a.center == b.center) == 1)
     seen.add(court.circles)
   }
 
