@@ -1,6 +1,8 @@
 // The chart of taxes and festivals, and the circles on it. Everything is a whole number, so a
 // decree that's on a circle's edge is exactly on it.
 
+import json { Json }
+
 pub const last_step = 12
 const percent_per_step = 5
 
@@ -8,6 +10,7 @@ pub type Step = Int where 0 <= it <= last_step
 
 // A point on the chart is a decree, or a courtier's ideal.
 pub data Point { tax: Step, festivals: Step }
+Point is Json
 
 // A circle's width is its diameter in steps, which allows for a radius such as two and a half.
 pub type Width = Int where 1 <= it <= last_step

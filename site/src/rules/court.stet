@@ -18,6 +18,8 @@ pub type Court { pub readonly circles: List<Circle>, pub readonly solution: List
   claim every circle in @circles {
     any decree in @solution { is_within(circle, decree) }
   }
+  // A circle that hung half off the chart would be tedious to hunt for.
+  claim every circle in @circles { circle.center.is_inland() }
 
 // The same realm and number always give the same court, so that one can be saved or shared.
 pub fn deal(realm: Realm, number: CourtNumber) -> Court {

@@ -21,6 +21,7 @@ pub table Realm | title: Str | seats: Size | par: Size | trial_limit: Size {
   empire        | "Empire"   | 6           | 42        | 60
 }
 
+pub Courtier is Json
 pub Realm is Json
 
 claim every realm: Realm {

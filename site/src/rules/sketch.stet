@@ -1,0 +1,73 @@
+// The player's own map of the court, and what the trials say about it. Nothing here sees the
+// secret.
+import json { Json }
+
+import ./chart { Circle, Point, height_at, is_within }
+import ./court { Court, decree_count }
+import ./realm { Courtier }
+import ./reign { Trial, is_truthful }
+
+pub type Draft = List<Point> where it.size <= decree_count
+
+// `draft` has the decrees that the player means to proclaim.
+pub data Sketch { ideals: Map<Courtier, Point> = Map(), draft: Draft = [] }
+Sketch is Json
+
+pub fn circle_for(courtier: Courtier, ideal: Point) -> Circle {
+  Circle { center: ideal, width: courtier.width }
+}
+
+pub fn Sketch.circle_of(self, courtier: Courtier) -> Circle? {
+  circle_for(courtier, try @ideals.get(courtier))
+}
+
+pub fn Sketch.circles(self) -> List<Circle> {
+  @ideals.map((courtier, ideal) => circle_for(courtier, ideal))
+}
+
+// With no ideal, the courtier's circle comes off the map.
+pub fn Sketch.place(edit self, courtier: Courtier, ideal: Point?) {
+  if ideal is some(point) { @ideals[courtier] = point } else { _ = @ideals.swap_remove(courtier) }
+}
+
+// Adds a decree to the draft, or strikes it out if it's there. It returns false if there's no room.
+pub fn Sketch.toggle_decree(edit self, decree: Point) -> Bool {
+  if @draft.has(decree) {
+    @draft = @draft.filter(other => other != decree)
+  } else if @draft.size < decree_count {
+    @draft = @draft + [decree]
+  } else {
+    return false
+  }
+
+  true
+}
+
+// Whether the draft pleases this courtier, supposing that the map is right.
+pub fn Sketch.expects_to_please(self, courtier: Courtier) -> Bool {
+  @circle_of(courtier) is some(circle) and circle.contains_any(@draft)
+}
+
+// How the number of circles drawn around a trial compares with the height that it got.
+pub type Fit = too_few | exact | too_many
+
+pub fn fit(trial: Trial, circles: [Circle]) -> Fit {
+  claim (result == :exact) == is_truthful(trial, circles)
+  claim (result == :too_many) == (circles.count(c => is_within(c, trial.decree)) > trial.height)
+
+  drawn = height_at(circles, trial.decree)
+  if drawn < trial.height { :too_few } else if drawn > trial.height { :too_many } else { :exact }
+}
+
+// A circle can't hold a trial that nobody liked, or miss one that all `seats` courtiers did.
+pub fn is_possible(circle: Circle, trials: [Trial], seats: Int) -> Bool {
+  circle.center.is_inland()
+    and trials.all(trial => trial.height != if circle.contains(trial.decree) { 0 } else { seats })
+}
+
+// The hint can't mislead: the place where a circle really lies is never ruled out.
+pub proof fn truth_is_possible(court: Court, trials: [Trial], seat: Int) {
+  require 0 <= seat < court.circles.size
+  require every trial in trials { is_truthful(trial, court.circles) }
+  claim is_possible(court.circles[seat], trials, court.circles.size)
+}
