@@ -1,0 +1,80 @@
+// The empty chart, and where its points lie.
+import browser
+import math { pi }
+
+import ../rules/chart { Point, Step, last_step }
+import ./pen { Pen, box, placed, stroke, write }
+
+// The chart is drawn in a square of this many units, whatever its size on the page.
+pub const side = 740.0
+pub const step = 50.0
+const left = 104.0
+const bottom = 640.0
+
+// The ruled field reaches this far past the outermost points.
+const margin = 27.0
+const field_size = step * F64(last_step) + 2.0 * margin
+
+pub const paper = "#f4e9cf"
+pub const ink = "#33261c"
+const faded_ink = "#6f5a41"
+
+pub fn x_of(point: Point) -> F64 { left + step * F64(point.tax) }
+
+pub fn y_of(point: Point) -> F64 { bottom - step * F64(point.festivals) }
+
+// The point nearest to a place on a canvas that's `width` wide, or none outside the field.
+pub fn point_under(x: F64, y: F64, width: F64) -> Point? {
+  tax = try ((x * side / width - left) / step).round().to_int()
+  festivals = try ((bottom - y * side / width) / step).round().to_int()
+  Point { tax: try Step.of(tax), festivals: try Step.of(festivals) }
+}
+
+pub fn clip_to_field(pen: Pen) {
+  pen.begin_path()
+  pen.rect(left - margin, bottom + margin - field_size, field_size, field_size)
+  pen.clip()
+}
+
+// The labels of the row and the column that are aimed at stand out.
+pub fn draw_parchment(pen: Pen, aim: Point?) {
+  aged = pen.create_radial_gradient(400, 340, 250, 400, 340, 580)
+  aged.add_color_stop(0, "#eddfbd")
+  aged.add_color_stop(1, "#d9c292")
+  pen.fill_style = aged
+  pen.fill_rect(0, 0, side, side)
+  draw_field(pen)
+  for i in 0..=last_step { draw_labels(pen, Point { tax: i, festivals: i }, aim) }
+  write(pen, "T A X E S ,  I N  P E R C E N T", 404.0, 719.0, 17.0, faded_ink, style: "bold")
+  placed(pen, 22.0, 340.0, angle: -pi / 2.0, () => {
+    write(pen, "F E S T I V A L   D A Y S", 0.0, 0.0, 17.0, faded_ink, style: "bold")
+  })
+}
+
+fn draw_field(pen: Pen) {
+  (x, y) = (left - margin, bottom + margin - field_size)
+  box(pen, x, y, field_size, field_size, paper)
+  for i in 0..=last_step {
+    at = margin + step * F64(i)
+    stroke(pen, "M{x + at} {y} v{field_size} M{x} {y + at} h{field_size}", "#e0d0a9", 1.0)
+  }
+
+  stroke(pen, "M{x} {y} h{field_size} v{field_size} h-{field_size} z", faded_ink, 2.0)
+  write(pen, "Merry bankruptcy", 190.0, 65.0, 19.0, "#bba77c", style: "italic")
+  write(pen, "Bread and circuses", 618.0, 65.0, 19.0, "#bba77c", style: "italic")
+  write(pen, "The quiet life", 180.0, 615.0, 19.0, "#bba77c", style: "italic")
+  write(pen, "Here be pitchforks", 618.0, 615.0, 19.0, "#bba77c", style: "italic")
+}
+
+fn draw_labels(pen: Pen, point: Point, aim: Point?) {
+  draw_label(pen, point.tax_percent(), x_of(point), bottom + 47.0, aim?.tax == point.tax)
+  draw_label(pen, point.festivals, left - 47.0, y_of(point), aim?.festivals == point.festivals)
+}
+
+fn draw_label(pen: Pen, number: Int, x: F64, y: F64, is_aimed_at: Bool) {
+  if is_aimed_at {
+    write(pen, "{number}", x, y, 26.0, "#9c2230", style: "bold")
+  } else {
+    write(pen, "{number}", x, y, 21.0, faded_ink)
+  }
+}

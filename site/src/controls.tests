@@ -1,0 +1,67 @@
+import test_tabs
+import ./player { aim_at, chart, color_on_chart, open_first_barony, pick, pixel, text_of }
+
+with test_tabs
+
+test "a trial reports its height, and leaves a coin on the chart" {
+  tab = open_first_barony()
+  pick(tab, 8, 10)
+  expect text_of(tab, "#news") == "40% tax, 10 festival days: the throne stands 2 notches high."
+  pick(tab, 0, 6)
+  expect text_of(tab, "#news") == "0% tax, 6 festival days: the throne stands 1 notch high."
+  pick(tab, 0, 7)
+  expect text_of(tab, "#news") == "0% tax, 7 festival days: nobody approves, and your feet are wet."
+  expect text_of(tab, "#trials-left") == "33 trials left"
+  expect color_on_chart(tab, 8.22, 10.0) == "#f6c445"
+  expect color_on_chart(tab, 0.2, 7.0) == "#b4d2d6"
+}
+
+test "a trial that's made twice is paid for once" {
+  tab = open_first_barony()
+  pick(tab, 4, 6)
+  pick(tab, 4, 6)
+  expect text_of(tab, "#news").ends_with("1 notch high. You had tried that, so it was free.")
+  expect text_of(tab, "#trials-left") == "35 trials left"
+}
+
+test "a press that slides away, is escaped or misses the field costs nothing" {
+  tab = open_first_barony()
+  aim_at(tab, 4, 6)
+  tab.pointer_down()
+  aim_at(tab, 5, 6)
+  aim_at(tab, 4, 6)
+  tab.pointer_up()
+
+  tab.pointer_down()
+  tab.press("escape")
+  tab.pointer_up()
+
+  pick(tab, -1, 6)
+  aim_at(tab, 4, 6)
+  tab.right_click(chart())
+  expect text_of(tab, "#trials-left") == "36 trials left"
+}
+
+test "an interrupted touch costs nothing, and a second finger is ignored" {
+  tab = open_first_barony()
+  (x, y) = pixel(tab, 4.0, 6.0)
+  tab.finger_down(chart(), x, y)
+  tab.cancel_touch()
+  expect text_of(tab, "#trials-left") == "36 trials left"
+
+  tab.finger_down(chart(), x, y)
+  tab.finger_down(chart(), x + 100.0, y, finger: 2)
+  tab.finger_up(finger: 2)
+  tab.finger_up()
+  expect text_of(tab, "#news").starts_with("20% tax, 6 festival days")
+  expect text_of(tab, "#trials-left") == "35 trials left"
+}
+
+test "the arrow keys aim, and Enter floats a trial" {
+  tab = open_first_barony()
+  tab.press_in(chart(), "enter")
+  expect text_of(tab, "#readout").starts_with("30% tax, 6 festival days")
+  for key in ["up", "up", "up", "down", "right", "right", "left", "enter"] { tab.press(key) }
+  expect text_of(tab, "#news") == "35% tax, 8 festival days: the throne stands 2 notches high."
+  expect text_of(tab, "#trials-left") == "35 trials left"
+}

@@ -1,0 +1,26 @@
+// The state of the game that's being played, and the moves that change it.
+import ./rules/chart { Point }
+import ./rules/reign { Reign, Trial }
+
+pub var reign = Reign(:barony, 1)
+
+// What the herald last said, which a screen reader says too.
+pub var news = "Pick a point on the chart, and watch your throne."
+
+pub fn float(decree: Point) {
+  outcome = @reign.float(decree)
+  @news = match (outcome, @reign.latest_trial) {
+    (:floated, some(trial)) => report(trial)
+    (:recalled, some(trial)) => "{report(trial)} You had tried that, so it was free."
+    (:out_of_trials, _) => "The court will hear no more trials. Choose your three decrees."
+    else => return
+  }
+}
+
+fn report(trial: Trial) -> Text {
+  if trial.height == 0 {
+    return "{trial.decree.describe()}: nobody approves, and your feet are wet."
+  }
+
+  "{trial.decree.describe()}: the throne stands {trial.height.with_noun("notch", "notches")} high."
+}

@@ -1,0 +1,35 @@
+// Steps that the page tests share.
+import test_tabs { BrowserTab, TestColor, css, open_tab, wait }
+
+// In this court the Jester is at (4, 6) with radius 4, the Duchess at (7, 10) with radius 3.5, and
+// the Bishop at (11, 10) with radius 3. Points are in steps, so a tax of 4 is 20%.
+pub fn open_first_barony() -> BrowserTab { open_tab("/") }
+
+pub fn chart() -> Text { css("#chart") }
+
+pub fn text_of(tab: BrowserTab, selector: Str) -> Text { tab.texts(css(selector)).join(" | ") }
+
+// Where a point is on the canvas.
+pub fn pixel(tab: BrowserTab, tax: F64, festivals: F64) -> (F64, F64) {
+  scale = tab.bounding_box(chart()).width / 740.0
+  ((104.0 + 50.0 * tax) * scale, (640.0 - 50.0 * festivals) * scale)
+}
+
+pub fn aim_at(tab: BrowserTab, tax: Int, festivals: Int) {
+  (x, y) = pixel(tab, F64(tax), F64(festivals))
+  tab.point_at(chart(), x, y)
+}
+
+pub fn pick(tab: BrowserTab, tax: Int, festivals: Int) {
+  aim_at(tab, tax, festivals)
+  tab.pointer_down()
+  tab.pointer_up()
+}
+
+pub fn color_on_chart(tab: BrowserTab, tax: F64, festivals: F64) -> Text {
+  wait(50ms)
+  (x, y) = pixel(tab, tax, festivals)
+  hex(tab.color_at(chart(), x, y))
+}
+
+pub fn hex(color: TestColor) -> Text { "#{color.r.hex(2)}{color.g.hex(2)}{color.b.hex(2)}" }
