@@ -54,6 +54,13 @@ main {
 
 canvas { display: block }
 
+#hall {
+  width: 100%;
+  height: var(--chart-size);
+  border-radius: var(--radius);
+  box-shadow: 0 0.5rem 2rem #0008;
+}
+
 #chart {
   width: 100%;
   aspect-ratio: 1;

@@ -1,6 +1,7 @@
 // The Sinking Throne: find each courtier's circle from the height of the throne alone.
 import ./chart_view { Chart }
 import ./game
+import ./hall_view { Hall }
 
 view Page() {
   <div class="palace dark">
@@ -8,9 +9,7 @@ view Page() {
       <h1>"The Sinking Throne"</h1>
     </header>
     <main>
-      <section class="hall" aria-label="The throne room">
-        <p id="news" role="status">{game.news}</p>
-      </section>
+      <Hall/>
       <Chart/>
       <section class="desk" aria-label="Your desk">
         <p id="trials-left">"{game.reign.trials_left().with_noun("trial", "trials")} left"</p>

@@ -7,8 +7,14 @@ pub var reign = Reign(:barony, 1)
 // What the herald last said, which a screen reader says too.
 pub var news = "Pick a point on the chart, and watch your throne."
 
+// This goes up whenever the court hears a decree, so that the throne can stir.
+pub var decrees_heard = 0
+
+pub live height = @reign.latest_trial?.height else 0
+
 pub fn float(decree: Point) {
   outcome = @reign.float(decree)
+  if outcome is :floated | :recalled { @decrees_heard += 1 }
   @news = match (outcome, @reign.latest_trial) {
     (:floated, some(trial)) => report(trial)
     (:recalled, some(trial)) => "{report(trial)} You had tried that, so it was free."
