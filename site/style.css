@@ -15,6 +15,8 @@
   --mist: #b9b0d4;
 }
 
+html { background: var(--night) }
+
 body {
   background: radial-gradient(120% 90% at 50% 0, #2a2248, var(--night) 70%) fixed;
   color: var(--cream);

@@ -1,6 +1,6 @@
 // The Sinking Throne: find each courtier's circle from the height of the throne alone.
 import ./chart_view { Chart }
-import ./game
+import ./desk_view { Desk }
 import ./hall_view { Hall }
 
 view Page() {
@@ -11,9 +11,7 @@ view Page() {
     <main>
       <Hall/>
       <Chart/>
-      <section class="desk" aria-label="Your desk">
-        <p id="trials-left">"{game.reign.trials_left().with_noun("trial", "trials")} left"</p>
-      </section>
+      <Desk/>
     </main>
   </div>
 }

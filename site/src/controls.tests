@@ -1,4 +1,4 @@
-import test_tabs
+import test_tabs { css }
 import ./player { aim_at, chart, color_on_chart, open_first_barony, pick, pixel, text_of }
 
 with test_tabs
@@ -12,6 +12,8 @@ test "a trial reports its height, and leaves a coin on the chart" {
   pick(tab, 0, 7)
   expect text_of(tab, "#news") == "0% tax, 7 festival days: nobody approves, and your feet are wet."
   expect text_of(tab, "#trials-left") == "33 trials left"
+  expect text_of(tab, "#par") == "3 used, par 24"
+  expect tab.count(css(".seals i")) == 36 and tab.count(css(".seals .spent")) == 3
   expect color_on_chart(tab, 8.22, 10.0) == "#f6c445"
   expect color_on_chart(tab, 0.2, 7.0) == "#b4d2d6"
 }

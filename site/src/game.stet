@@ -1,5 +1,7 @@
 // The state of the game that's being played, and the moves that change it.
+import ./art/portraits { Mood }
 import ./rules/chart { Point }
+import ./rules/realm { Courtier }
 import ./rules/reign { Reign, Trial }
 
 pub var reign = Reign(:barony, 1)
@@ -11,6 +13,10 @@ pub var news = "Pick a point on the chart, and watch your throne."
 pub var decrees_heard = 0
 
 pub live height = @reign.latest_trial?.height else 0
+
+pub live courtiers = @reign.realm.courtiers()
+
+pub fn mood_of(_courtier: Courtier) -> Mood { :masked }
 
 pub fn float(decree: Point) {
   outcome = @reign.float(decree)

@@ -9,7 +9,7 @@ import ./game
 // A hidden tab gets no frames, so a long gap counts as a short one.
 const longest_frame_ms = 50.0
 
-live scene = HallScene { seats: game.reign.realm.seats, height: game.height }
+live scene = HallScene { moods: game.courtiers.map(game.mood_of), height: game.height }
 
 fn animate(canvas: HTMLCanvasElement) {
   pen = canvas.get_context("2d") else return
@@ -40,7 +40,7 @@ pub view Hall() {
     <canvas
       id="hall"
       role="img"
-      aria-label="The throne stands at notch {@scene.height} of {@scene.seats}."
+      aria-label="The throne stands at notch {@scene.height} of {@scene.moods.size}."
       on.mount={await animate(element)}
     ></canvas>
     <p id="news" role="status">{game.news}</p>

@@ -10,11 +10,11 @@ with test_tabs
 fn notches_drawn(tab: BrowserTab) -> List<Int> {
   wait(1500ms)
   hall = tab.bounding_box(css("#hall"))
-  scale = hall.width / 300.0
+  scale = hall.width / 320.0
   waterline = hall.height / scale * 0.86
   [0, 1, 2, 3].filter(notch => {
     y = waterline - 24.0 - F64(notch) * (waterline - 150.0) / 3.0
-    hex(tab.color_at(css("#hall"), 100.0 * scale, y * scale)) == "#f6c445"
+    hex(tab.color_at(css("#hall"), 110.0 * scale, y * scale)) == "#f6c445"
   })
 }
 

@@ -1,9 +1,11 @@
 // Everything that's drawn in the throne room.
 import browser
 
+import ../rules/realm { Courtier }
 import ./hall_layout { Layout }
 import ./hall_motion { Motion }
-import ./pen { Frame, Pen, begin_picture, disc, placed, ring, shape, stroke, write_number }
+import ./pen { Frame, Pen, begin_picture, box, disc, placed, ring, shape, stroke, write_number }
+import ./portraits { Mood, color_of, draw_portrait }
 import ./scenery { draw_walls, draw_water }
 import ./throne {
   Temper, dark_gold, draw_crown, draw_monarch, draw_pillar, draw_throne, gold, outline,
@@ -11,13 +13,19 @@ import ./throne {
 
 const gauge_x = -70.0
 
-pub data HallScene { seats: Int, height: Int }
+// There's a mood for each seat at court.
+pub data HallScene { moods: List<Mood>, height: Int }
 
 pub fn draw_hall(pen: Pen, frame: Frame, scene: HallScene, motion: Motion) {
-  layout = Layout(frame, scene.seats)
+  layout = Layout(frame, scene.moods.size)
   begin_picture(pen, frame, layout.scale)
   pen.translate(layout.width / 2.0, 0)
   draw_walls(pen, layout, motion.clock)
+  for seat, mood in scene.moods {
+    (x, y) = layout.balcony(seat)
+    placed(pen, x, y, () => draw_balcony(pen, Courtier.all[seat], mood, motion.clock + F64(seat)))
+  }
+
   draw_gauge(pen, layout, scene.height)
   footplate = layout.footplate_y(motion.notches)
   placed(pen, 0.0, footplate, () => {
@@ -35,6 +43,21 @@ table temper_at(height: Int) -> Temper {
   0    => :glum
   1    => :calm
   else => :delighted
+}
+
+fn draw_balcony(pen: Pen, courtier: Courtier, mood: Mood, clock: F64) {
+  shape(pen, "M-26 34 V-24 a26 26 0 0 1 52 0 V34 z", "#1c1730")
+  (x, y) = match mood {
+    :masked | :waiting => (0.0, (clock * 1.3).sin())
+    :pleased => (0.0, -5.0 * (clock * 6.0).sin().abs())
+    :angry => ((clock * 14.0).sin(), 0.0)
+  }
+
+  placed(pen, x, y, () => draw_portrait(pen, courtier, mood))
+  shape(pen, "M-29 30 h58 v7 h-3 v12 l-12 9 h-28 l-12 -9 v-12 h-3 z", "#6c6389")
+  shape(pen, "M-10 38 h20 v28 l-10 -6 l-10 6 z", color_of(courtier))
+  box(pen, -29.0, 30.0, 58.0, 7.0, "#948bb3")
+  disc(pen, 0.0, 48.0, 3.5, gold)
 }
 
 fn draw_gauge(pen: Pen, layout: Layout, height: Int) {

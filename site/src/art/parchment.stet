@@ -45,9 +45,14 @@ pub fn draw_parchment(pen: Pen, aim: Point?) {
   pen.fill_rect(0, 0, side, side)
   draw_field(pen)
   for i in 0..=last_step { draw_labels(pen, Point { tax: i, festivals: i }, aim) }
-  write(pen, "T A X E S ,  I N  P E R C E N T", 404.0, 719.0, 17.0, faded_ink, style: "bold")
-  placed(pen, 22.0, 340.0, angle: -pi / 2.0, () => {
-    write(pen, "F E S T I V A L   D A Y S", 0.0, 0.0, 17.0, faded_ink, style: "bold")
+  draw_axis_title(pen, "TAXES, IN PERCENT", 404.0, 719.0, 0.0)
+  draw_axis_title(pen, "FESTIVAL DAYS", 22.0, 340.0, -pi / 2.0)
+}
+
+fn draw_axis_title(pen: Pen, title: Str, x: F64, y: F64, angle: F64) {
+  placed(pen, x, y, angle: angle, () => {
+    pen.letter_spacing = "4px"
+    write(pen, title, 0.0, 0.0, 18.0, faded_ink, style: "bold")
   })
 }
 

@@ -32,7 +32,7 @@ fn draw_window(pen: Pen, sill: F64, clock: F64) {
   shape(pen, arch, "#141b3d")
   for i in 0..18 {
     y = 75.0 + F64(i * 37 % 100) / 100.0 * (sill - 90.0)
-    disc(pen, F64(i * 53 % 84 - 42), y, 1.0 + 0.4 * (clock * 1.5 + F64(i)).sin(), "#dfe6ff")
+    disc(pen, F64(i * i * 29 % 83 - 42), y, 1.0 + 0.4 * (clock * 1.5 + F64(i)).sin(), "#dfe6ff")
   }
 
   disc(pen, 10.0, 70.0, 16.0, "#f4e9cf")

@@ -1,0 +1,39 @@
+// The list of courtiers, which is also the chart's key.
+import browser
+
+import ./art/pen { Frame, begin_picture, placed }
+import ./art/portraits { Mood, color_of, draw_portrait }
+import ./game
+import ./rules/realm { Courtier }
+
+pub view Roster() {
+  <ul class="roster" aria-label="The court">
+    for courtier in game.courtiers key courtier.name {
+      <li style.--color={color_of(courtier)}>
+        <Portrait courtier={courtier} mood={game.mood_of(courtier)}/>
+        <span>
+          <b>{courtier.title}</b><small class="radius">"radius {radius_of(courtier)}"</small>
+        </span>
+      </li>
+    }
+  </ul>
+}
+
+fn radius_of(courtier: Courtier) -> Text {
+  "{courtier.width / 2}{if courtier.width % 2 == 1 { "½" } else { "" }}"
+}
+
+// A canvas is painted when it appears, so a new mood gets a new one.
+view Portrait(courtier: Courtier, mood: Mood) {
+  <canvas
+    key={mood.name}
+    aria-hidden="true"
+    on.mount={paint_portrait(element, courtier, mood)}
+  ></canvas>
+}
+
+fn paint_portrait(canvas: HTMLCanvasElement, courtier: Courtier, mood: Mood) {
+  pen = canvas.get_context("2d") else return
+  begin_picture(pen, Frame { width: 72.0, height: 72.0, pixel_ratio: 2.0 }, 1.0)
+  placed(pen, 36.0, 44.0, () => draw_portrait(pen, courtier, mood))
+}
