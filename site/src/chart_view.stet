@@ -5,11 +5,24 @@ import ./art/chart_picture { ChartScene, draw_chart }
 import ./art/pen { Frame, frame_of }
 import ./controls
 import ./game
+import ./rules/chart { Point }
 
 live scene = ChartScene {
+  seats: game.reign.realm.seats,
   trials: game.reign.trials,
   latest: game.reign.latest_trial?.decree,
+  sketch: controls.shown_sketch,
+  placing: controls.placing,
   aim: controls.aim,
+}
+
+// All that the chart shows about a point, in words.
+fn read_out(point: Point) -> Text {
+  var words = "{point.describe()}."
+  if game.reign.trial_at(point) is some(trial) { words += " Height {trial.height}." }
+  titles = @scene.sketch.courtiers_at(point).map(courtier => courtier.title)
+  if not titles.is_empty() { words += " On your map: {titles.join(", ")}." }
+  words
 }
 
 fn keep_painted(canvas: HTMLCanvasElement) {
@@ -40,7 +53,7 @@ pub view Chart() {
       on.keydown={controls.press_key(event)}
     ></canvas>
     <p id="readout" aria-live="polite">
-      if controls.aim is some(point) { {point.describe()} }
+      if controls.aim is some(point) { {read_out(point)} }
     </p>
   </section>
 }

@@ -2,21 +2,59 @@
 import ./art/parchment { point_under }
 import ./game
 import ./rules/chart { Point }
+import ./rules/realm { Courtier }
+import ./rules/sketch { Sketch }
 
 const middle = Point { tax: 6, festivals: 6 }
 
+// What a click on the chart does.
+pub table Tool | title: Str {
+  trial        | "Try"
+  map          | "Map"
+}
+
 // A press that has `strayed` from its first point is no longer a click, even if it comes back.
-type Press { pointer: Int, start: Point, has_strayed: Bool = false }
+type Press { pointer: Int, start: Point, held: Courtier?, has_strayed: Bool = false }
+
+pub var tool = Tool.trial
+
+// The courtier whose circle the Map tool places.
+pub var chosen = Courtier.jester
 
 // The point under the pointer, or where the arrow keys have gone.
 pub var aim: Point? = none
 var press: Press? = none
 
+live dragged = if @press is some(press) and press.has_strayed { press.held } else { none }
+
+pub live placing = @dragged else if @tool == :map { some(@chosen) } else { none }
+
+// A drag changes only what's shown until it ends, so one that's interrupted leaves no trace.
+pub live shown_sketch = with_drag(game.sketch)
+
+fn with_drag(take sketch: Sketch) -> Sketch {
+  if @dragged is some(courtier) { sketch.place(courtier, @aim) }
+  sketch
+}
+
+pub fn use_tool(choice: Tool) {
+  @press = none
+  @tool = choice
+}
+
+pub fn choose(courtier: Courtier) {
+  use_tool(:map)
+  @chosen = courtier
+}
+
+// A token can be dragged with any tool. The Map tool drags the chosen circle from anywhere else.
 pub fn press_pointer(event: PointerEvent) {
   if event.button != 0 or @press is not none { return }
   @aim = point_under(event.x, event.y, event.width)
   start = @aim else return
-  @press = Press { pointer: event.id, start }
+  token = game.sketch.token_at(start)
+  if @tool == :map and token is some(courtier) { @chosen = courtier }
+  @press = Press { pointer: event.id, start, held: token else @placing }
 }
 
 pub fn move_pointer(event: PointerEvent) {
@@ -30,7 +68,15 @@ pub fn lift_pointer(event: PointerEvent) {
   if @press?.pointer != event.id { return }
   move_pointer(event)
   finished = @press.take() else return
-  if not finished.has_strayed { game.float(finished.start) }
+  if not finished.has_strayed { return click(finished.start) }
+  if finished.held is some(courtier) { game.place(courtier, @aim) }
+}
+
+fn click(point: Point) {
+  match @tool {
+    :trial => game.float(point)
+    :map => game.place(@chosen, point)
+  }
 }
 
 pub fn leave() {
@@ -51,15 +97,16 @@ pub fn press_key(event: KeyEvent) {
     "ArrowRight" => move_aim(1, 0)
     "ArrowUp" => move_aim(0, 1)
     "ArrowDown" => move_aim(0, -1)
-    "Enter" | " " => if @aim is some(point) {
-      if not event.repeat { game.float(point) }
-    } else {
-      move_aim(0, 0)
-    }
+    "Enter" | " " => if not event.repeat { click_at_aim() }
+    "Delete" | "Backspace" if @tool == :map => game.place(@chosen, none)
     else => return
   }
 
   event.prevent_default()
+}
+
+fn click_at_aim() {
+  if @aim is some(point) { click(point) } else { move_aim(0, 0) }
 }
 
 // The first key only shows the sights, at the latest trial or else in the middle.

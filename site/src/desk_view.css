@@ -9,7 +9,7 @@
   background: var(--stone);
 }
 
-.tally p {
+.desk .tally p {
   display: flex;
   justify-content: space-between;
   align-items: baseline;
@@ -34,3 +34,71 @@
 
 .seals .within-par { background: var(--gold) }
 .seals .spent { background: var(--edge); scale: 0.6 }
+
+.desk :global([role="tablist"]) {
+  display: flex;
+  gap: 0.2rem;
+  padding: 0.2rem;
+  border: 0;
+  border-radius: var(--radius);
+  background: var(--night);
+  box-shadow: none;
+}
+
+.desk :global([role="tab"]) {
+  flex: 1;
+  justify-content: center;
+  margin: 0;
+  padding: 0.35rem 0;
+  border: 0;
+  border-radius: 0.35rem;
+  color: var(--mist);
+  font-size: 1.05rem;
+  font-weight: 700;
+  box-shadow: none;
+}
+
+.desk :global([role="tab"][aria-selected="true"]) {
+  background: var(--cream);
+  color: var(--night);
+}
+
+.desk :global([role="tabpanel"]) {
+  display: flex;
+  flex-direction: column;
+  gap: 0.6rem;
+  margin: 0;
+  padding: 0;
+  line-height: 1.3;
+}
+
+.evidence {
+  display: grid;
+  gap: 0.25rem;
+  margin: 0;
+  padding: 0;
+  color: var(--mist);
+  list-style: none;
+}
+
+.evidence li {
+  display: flex;
+  align-items: center;
+  gap: 0.55rem;
+}
+
+.evidence i {
+  width: 0.95rem;
+  height: 0.95rem;
+  border-radius: 50%;
+}
+
+.evidence .exact {
+  background: linear-gradient(90deg, #29233f 50%, #b4d2d6 50%);
+  box-shadow: 0 0 0 1px #b4d2d6;
+}
+
+.evidence .too-few { background: var(--gold) }
+.evidence .too-many { background: #e23545; border-radius: 0; rotate: 45deg; scale: 0.85 }
+
+.desk p { margin: 0 }

@@ -1,12 +1,50 @@
-// The column beside the chart, with the trials that are left and the list of courtiers.
+// The column beside the chart, with the trials that are left, the courtiers and the tools.
+import widgets/tabs
+
+import ./controls { Tool }
 import ./game
 import ./roster_view { Roster }
+import ./rules/sketch { fit }
 
 pub view Desk() {
   <section class="desk" aria-label="Your desk">
     <Tally/>
     <Roster/>
+    <tabs.Tabs
+      id="tools"
+      aria-label="What a click on the chart does"
+      items={Tool.all}
+      selected={controls.tool}
+      on.select={controls.use_tool(value)}
+    >
+      view label(tool) { {tool.title} }
+    </tabs.Tabs>
+    <tabs.Panel id="tools">
+      match controls.tool {
+        :trial => <p>
+          "Pick a point to float a trial decree. Your throne rises a notch for each courtier whose hidden circle holds it."
+        </p>
+        :map => <p>
+          "Pick a point to center the {controls.chosen.title}’s circle. Rings mark where it could still be."
+        </p>
+      }
+      <Evidence/>
+    </tabs.Panel>
   </section>
+}
+
+// This is the key to the coins, and counts each kind.
+view Evidence() {
+  live circles = controls.shown_sketch.circles()
+  live fits = game.reign.trials.map(trial => fit(trial, @circles))
+
+  if not @fits.is_empty() {
+    <ul class="evidence" aria-label="How your map fits the trials">
+      <li><i class="exact"></i>"{@fits.count(it => it == :exact)} explained by your map"</li>
+      <li><i class="too-few"></i>"{@fits.count(it => it == :too_few)} in too few circles"</li>
+      <li><i class="too-many"></i>"{@fits.count(it => it == :too_many)} in too many circles"</li>
+    </ul>
+  }
 }
 
 // There's a seal for each trial, and those within par are gold.

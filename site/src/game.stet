@@ -3,8 +3,10 @@ import ./art/portraits { Mood }
 import ./rules/chart { Point }
 import ./rules/realm { Courtier }
 import ./rules/reign { Reign, Trial }
+import ./rules/sketch { Sketch }
 
 pub var reign = Reign(:barony, 1)
+pub var sketch = Sketch {}
 
 // What the herald last said, which a screen reader says too.
 pub var news = "Pick a point on the chart, and watch your throne."
@@ -36,3 +38,5 @@ fn report(trial: Trial) -> Text {
 
   "{trial.decree.describe()}: the throne stands {trial.height.with_noun("notch", "notches")} high."
 }
+
+pub fn place(courtier: Courtier, ideal: Point?) { @sketch.place(courtier, ideal) }

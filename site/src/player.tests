@@ -33,3 +33,15 @@ pub fn color_on_chart(tab: BrowserTab, tax: F64, festivals: F64) -> Text {
 }
 
 pub fn hex(color: TestColor) -> Text { "#{color.r.hex(2)}{color.g.hex(2)}{color.b.hex(2)}" }
+
+pub fn drag(tab: BrowserTab, from: (Int, Int), to: (Int, Int)) {
+  aim_at(tab, from.0, from.1)
+  tab.pointer_down()
+  aim_at(tab, to.0, to.1)
+  tab.pointer_up()
+}
+
+pub fn place(tab: BrowserTab, title: Str, tax: Int, festivals: Int) {
+  tab.click(css("button.seat", showing: title))
+  pick(tab, tax, festivals)
+}

@@ -9,7 +9,26 @@
 li {
   display: flex;
   align-items: center;
+  border-radius: 0.45rem;
+  transition: background-color 0.15s;
+}
+
+li:has(button.seat:hover) { background: #ffffff0d }
+
+li.chosen {
+  background: color-mix(in srgb, var(--color) 22%, transparent);
+  box-shadow: 0 0 0 2px var(--color);
+}
+
+.seat {
+  display: flex;
+  flex: 1;
+  justify-content: start;
+  align-items: center;
   gap: 0.6rem;
+  min-width: 0;
+  color: inherit;
+  text-align: start;
 }
 
 canvas {
@@ -20,5 +39,5 @@ canvas {
   background: color-mix(in srgb, var(--color) 28%, var(--night));
 }
 
-span { display: grid; line-height: 1.15 }
+.seat > span { display: grid; line-height: 1.15 }
 small { color: var(--mist) }

@@ -1,22 +1,47 @@
 // The list of courtiers, which is also the chart's key.
 import browser
+import icons { Icon }
 
 import ./art/pen { Frame, begin_picture, placed }
 import ./art/portraits { Mood, color_of, draw_portrait }
+import ./controls
 import ./game
 import ./rules/realm { Courtier }
 
 pub view Roster() {
   <ul class="roster" aria-label="The court">
-    for courtier in game.courtiers key courtier.name {
-      <li style.--color={color_of(courtier)}>
-        <Portrait courtier={courtier} mood={game.mood_of(courtier)}/>
-        <span>
-          <b>{courtier.title}</b><small class="radius">"radius {radius_of(courtier)}"</small>
-        </span>
-      </li>
-    }
+    for courtier in game.courtiers key courtier.name { <Seat courtier={courtier}/> }
   </ul>
+}
+
+view Seat(courtier: Courtier) {
+  live ideal = game.sketch.ideals.get(courtier)
+
+  <li style.--color={color_of(courtier)} class.chosen={controls.placing == courtier}>
+    <button
+      class="plain seat"
+      aria-label="Place the {courtier.title}, radius {radius_of(courtier)}"
+      aria-pressed={controls.placing == courtier}
+      on.click={controls.choose(courtier)}
+    >
+      <Portrait courtier={courtier} mood={game.mood_of(courtier)}/>
+      <span>
+        <span>
+          <b>{courtier.title}</b>" "<small class="radius">"radius {radius_of(courtier)}"</small>
+        </span>
+        <small class="whereabouts">{@ideal?.describe_briefly() else "Not on your map"}</small>
+      </span>
+    </button>
+    if @ideal is not none {
+      <button
+        class="ghost icon small"
+        aria-label="Lift the {courtier.title} off the map"
+        on.click={game.place(courtier, none)}
+      >
+        <Icon name={icons.x}/>
+      </button>
+    }
+  </li>
 }
 
 fn radius_of(courtier: Courtier) -> Text {

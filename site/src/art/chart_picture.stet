@@ -2,34 +2,91 @@
 import browser
 
 import ../rules/chart { Point, all_points }
+import ../rules/realm { Courtier }
 import ../rules/reign { Trial }
-import ./parchment { draw_parchment, ink, side, x_of, y_of }
-import ./pen { Frame, Pen, begin_picture, disc, placed, ring, stroke, write_number }
+import ../rules/sketch { Sketch, circle_for, fit, is_possible }
+import ./marks { draw_coin, draw_sights, draw_slices, draw_token }
+import ./parchment { clip_to_field, draw_parchment, ink, side, step, x_of, y_of }
+import ./pen { Frame, Pen, begin_picture, disc, placed, ring }
+import ./portraits { color_of }
 
-pub data ChartScene { trials: List<Trial>, latest: Point?, aim: Point? }
+// `placing` is the courtier whose circle the player is about to put down.
+pub data ChartScene {
+  seats: Int,
+  trials: List<Trial>,
+  latest: Point?,
+  sketch: Sketch,
+  placing: Courtier?,
+  aim: Point?,
+}
+
+fn ChartScene.has_trial_at(self, point: Point) -> Bool {
+  @trials.any(trial => trial.decree == point)
+}
 
 pub fn draw_chart(pen: Pen, frame: Frame, scene: ChartScene) {
   begin_picture(pen, frame, frame.width / side)
   draw_parchment(pen, scene.aim)
-  for point in all_points { disc(pen, x_of(point), y_of(point), 2.5, "#a8936a") }
-  for trial in scene.trials { at_point(pen, trial.decree, () => draw_coin(pen, trial)) }
+  draw_circles(pen, scene)
+  for point in all_points { at_point(pen, point, () => draw_dot(pen, scene, point)) }
+  for trial in scene.trials {
+    at_point(pen, trial.decree, () => draw_trial(pen, scene, trial))
+  }
+
+  for courtier, ideal in scene.sketch.ideals { draw_center(pen, scene, courtier, ideal) }
   if scene.latest is some(point) { ring(pen, x_of(point), y_of(point), 24.0, ink, 1.5) }
   if scene.aim is some(point) { at_point(pen, point, () => draw_sights(pen)) }
 }
 
 fn at_point(pen: Pen, point: Point, draw: fn()) { placed(pen, x_of(point), y_of(point), draw) }
 
-fn draw_coin(pen: Pen, trial: Trial) {
-  if trial.height == 0 {
-    disc(pen, 0.0, 0.0, 14.0, "#b4d2d6")
-    write_number(pen, 0, 0.0, 0.0, 18.0, "#22505a")
-  } else {
-    disc(pen, 0.0, 0.0, 16.0, "#f6c445")
-    ring(pen, 0.0, 0.0, 16.0, "#8f6410", 1.5)
-    write_number(pen, trial.height, 0.0, 0.0, 22.0, ink)
+fn draw_circles(pen: Pen, scene: ChartScene) {
+  pen.save()
+  clip_to_field(pen)
+  for courtier, ideal in scene.sketch.ideals {
+    disc(pen, x_of(ideal), y_of(ideal), radius_of(courtier), "{color_of(courtier)}26")
+    ring(pen, x_of(ideal), y_of(ideal), radius_of(courtier), color_of(courtier), 3.0)
+  }
+
+  pen.set_line_dash([7, 9])
+  if (scene.placing, scene.aim) is (some(courtier), some(aim)) {
+    ring(pen, x_of(aim), y_of(aim), radius_of(courtier), color_of(courtier), 3.0)
+  }
+
+  pen.restore()
+}
+
+fn radius_of(courtier: Courtier) -> F64 { F64(courtier.width) * step / 2.0 }
+
+// While a circle is being placed, a ring marks each point where its center could still be.
+fn draw_dot(pen: Pen, scene: ChartScene, point: Point) {
+  disc(pen, 0.0, 0.0, 2.5, "#a8936a")
+  draw_slices(pen, scene.sketch.courtiers_at(point), 5.5)
+  courtier = scene.placing else return
+  if is_possible(circle_for(courtier, point), scene.trials, scene.seats) {
+    ring(
+      pen,
+      0.0,
+      0.0,
+      if scene.has_trial_at(point) { 24.0 } else { 12.0 },
+      color_of(courtier),
+      2.5,
+    )
   }
 }
 
-fn draw_sights(pen: Pen) {
-  stroke(pen, "M-24 -13 v-11 h11 M13 -24 h11 v11 M24 13 v11 h-11 M-13 24 h-11 v-11", "#9c2230", 3.0)
+fn draw_trial(pen: Pen, scene: ChartScene, trial: Trial) {
+  draw_slices(pen, scene.sketch.courtiers_at(trial.decree), 20.0)
+  draw_coin(pen, trial.height, fit(trial, scene.sketch.circles()))
+}
+
+// A token shrinks and steps aside if it would hide a trial's height.
+fn draw_center(pen: Pen, scene: ChartScene, courtier: Courtier, ideal: Point) {
+  (x, y) = (x_of(ideal), y_of(ideal))
+  if scene.has_trial_at(ideal) {
+    ring(pen, x, y, 23.0, color_of(courtier), 6.0)
+    placed(pen, x - 20.0, y - 20.0, scale: 0.6, () => draw_token(pen, courtier, :masked))
+  } else {
+    placed(pen, x, y, () => draw_token(pen, courtier, :masked))
+  }
 }

@@ -33,6 +33,10 @@ pub fn Point.describe(self) -> Text {
   "{@tax_percent()}% tax, {@festivals.with_noun("festival day", "festival days")}"
 }
 
+pub fn Point.describe_briefly(self) -> Text {
+  "{@tax_percent()}% tax, {@festivals.with_noun("day", "days")}"
+}
+
 // Whether the point is off the chart's rim.
 pub fn Point.is_inland(self) -> Bool { 0 < @tax < last_step and 0 < @festivals < last_step }
 

@@ -25,6 +25,16 @@ pub fn Sketch.circles(self) -> List<Circle> {
   @ideals.map((courtier, ideal) => circle_for(courtier, ideal))
 }
 
+// Those whose drawn circles hold this point, in the order of their seats.
+pub fn Sketch.courtiers_at(self, point: Point) -> List<Courtier> {
+  Courtier.all.filter(courtier => @circle_of(courtier) is some(circle) and circle.contains(point))
+}
+
+// The courtier whose circle is centered here. Of several, it's the last, which is drawn on top.
+pub fn Sketch.token_at(self, point: Point) -> Courtier? {
+  @ideals.keys().last_where(courtier => @ideals.get(courtier) == point)
+}
+
 // With no ideal, the courtier's circle comes off the map.
 pub fn Sketch.place(edit self, courtier: Courtier, ideal: Point?) {
   if ideal is some(point) { @ideals[courtier] = point } else { _ = @ideals.swap_remove(courtier) }

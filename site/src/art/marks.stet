@@ -1,0 +1,63 @@
+// The marks that stand on the chart's points. Each is drawn round the origin.
+import browser
+import math { pi, tau }
+
+import ../rules/realm { Courtier }
+import ../rules/sketch { Fit }
+import ./parchment { ink, paper }
+import ./pen { Pen, disc, placed, ring, shape, stroke, write_number }
+import ./portraits { Mood, color_of, draw_portrait }
+
+pub const crimson = "#9c2230"
+
+// A point has a slice of color for each circle that it's in, which settles a close call at an edge.
+pub fn draw_slices(pen: Pen, courtiers: [Courtier], radius: F64) {
+  for i, courtier in courtiers {
+    slice = tau / F64(courtiers.size)
+    pen.begin_path()
+    pen.move_to(0, 0)
+    pen.arc(0, 0, radius, slice * F64(i) - pi / 2.0, slice * F64(i + 1) - pi / 2.0)
+    pen.fill_style = color_of(courtier)
+    pen.fill()
+  }
+}
+
+// A trial's coin has its height on it, and a look that says whether the map explains that.
+pub fn draw_coin(pen: Pen, height: Int, fit: Fit) {
+  match fit {
+    :too_few => {
+      disc(pen, 0.0, 0.0, 15.5, "#f6c445")
+      ring(pen, 0.0, 0.0, 15.5, "#8f6410", 1.5)
+      write_number(pen, height, 0.0, 0.0, 22.0, ink)
+    }
+    :exact if height == 0 => {
+      disc(pen, 0.0, 0.0, 14.0, "#b4d2d6")
+      write_number(pen, height, 0.0, 0.0, 18.0, "#22505a")
+    }
+    :exact => {
+      disc(pen, 0.0, 0.0, 15.5, "#29233f")
+      write_number(pen, height, 0.0, 0.0, 22.0, "#ffffff")
+    }
+    :too_many => {
+      diamond = "M0 -23 L23 0 L0 23 L-23 0 z"
+      shape(pen, diamond, "#d1202f")
+      stroke(pen, diamond, paper, 1.5)
+      write_number(pen, height, 0.0, 0.0, 22.0, "#ffffff")
+    }
+  }
+}
+
+// The token at a circle's center, by which it's dragged.
+pub fn draw_token(pen: Pen, courtier: Courtier, mood: Mood) {
+  disc(pen, 0.0, 2.0, 27.0, "#33261c40")
+  disc(pen, 0.0, 0.0, 26.0, color_of(courtier))
+  disc(pen, 0.0, 0.0, 22.5, "#fff8ea")
+  pen.save()
+  pen.clip()
+  placed(pen, 0.0, 6.0, scale: 0.68, () => draw_portrait(pen, courtier, mood))
+  pen.restore()
+}
+
+pub fn draw_sights(pen: Pen) {
+  stroke(pen, "M-25 -14 v-11 h11 M14 -25 h11 v11 M25 14 v11 h-11 M-14 25 h-11 v-11", crimson, 3.0)
+}

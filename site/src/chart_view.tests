@@ -1,0 +1,99 @@
+import test_tabs { css }
+
+import ./player { aim_at, color_on_chart, drag, open_first_barony, pick, place, text_of }
+
+with test_tabs
+
+const jester_orange = "#e8722a"
+const bishop_purple = "#8a5be0"
+const bare_paper = "#f4e9cf"
+
+test "a circle is drawn where it's placed, at its true size" {
+  tab = open_first_barony()
+  place(tab, "Bishop", 4, 5)
+  expect text_of(tab, ".whereabouts") == "Not on your map | Not on your map | 20% tax, 5 days"
+  expect text_of(tab, "#trials-left") == "36 trials left"
+  tab.click("Try")
+
+  // The radius is 3, so these are just inside the line, on it and just outside it.
+  expect color_on_chart(tab, 5.68, 7.24) != bare_paper
+  expect color_on_chart(tab, 5.8, 7.4) == bishop_purple
+  expect color_on_chart(tab, 5.92, 7.56) == bare_paper
+
+  // A point on the edge takes the courtier's color, and the next one along doesn't.
+  expect color_on_chart(tab, 7.0, 5.0) == bishop_purple
+  expect color_on_chart(tab, 7.0, 6.0) == "#a8936a"
+}
+
+test "each coin shows whether the map explains it" {
+  tab = open_first_barony()
+  for (tax, festivals) in [(0, 6), (6, 8), (8, 10), (1, 2), (12, 0)] { pick(tab, tax, festivals) }
+  place(tab, "Jester", 3, 5)
+  expect text_of(tab, ".evidence li")
+    == "2 explained by your map | 2 in too few circles | 1 in too many circles"
+  expect color_on_chart(tab, 0.24, 6.0) == "#29233f"
+  expect color_on_chart(tab, 6.22, 8.0) == "#f6c445"
+  expect color_on_chart(tab, 1.24, 2.0) == "#d1202f"
+
+  pick(tab, 4, 6)
+  place(tab, "Duchess", 7, 10)
+  place(tab, "Bishop", 11, 10)
+  expect text_of(tab, ".evidence li")
+    == "5 explained by your map | 0 in too few circles | 0 in too many circles"
+  aim_at(tab, 6, 8)
+  expect text_of(tab, "#readout")
+    == "30% tax, 8 festival days. Height 2. On your map: Jester, Duchess."
+}
+
+test "rings mark where the chosen circle could still be" {
+  tab = open_first_barony()
+  pick(tab, 10, 2)
+  tab.click("Map")
+  expect color_on_chart(tab, 5.17, 2.17) == jester_orange
+  expect color_on_chart(tab, 6.17, 2.17) == bare_paper
+
+  // The Bishop's circle is smaller, and so can come a step closer.
+  tab.click(css("button.seat", showing: "Bishop"))
+  expect color_on_chart(tab, 6.17, 2.17) == bishop_purple
+  expect color_on_chart(tab, 7.17, 2.17) == bare_paper
+}
+
+test "a token is dragged with any tool, at no cost, and off the chart to lift it" {
+  tab = open_first_barony()
+  place(tab, "Jester", 3, 3)
+  tab.click("Try")
+  drag(tab, (3, 3), (5, 4))
+  expect text_of(tab, ".whereabouts").starts_with("25% tax, 4 days |")
+  drag(tab, (5, 4), (-1, 4))
+  expect text_of(tab, ".whereabouts").starts_with("Not on your map |")
+  expect text_of(tab, "#trials-left") == "36 trials left"
+}
+
+test "a click on a token tries the point under it" {
+  tab = open_first_barony()
+  place(tab, "Jester", 3, 3)
+  tab.click("Try")
+  pick(tab, 3, 3)
+  expect text_of(tab, "#trials-left") == "35 trials left"
+}
+
+test "a drag that's escaped leaves the circle where it was" {
+  tab = open_first_barony()
+  place(tab, "Jester", 3, 3)
+  tab.pointer_down()
+  aim_at(tab, 8, 8)
+  expect text_of(tab, "#readout").ends_with("On your map: Jester.")
+  tab.press("escape")
+  tab.pointer_up()
+  expect text_of(tab, ".whereabouts").starts_with("15% tax, 3 days |")
+}
+
+test "a circle is lifted by its button, or by Delete" {
+  tab = open_first_barony()
+  place(tab, "Jester", 3, 3)
+  place(tab, "Duchess", 8, 8)
+  tab.press("delete")
+  expect text_of(tab, ".whereabouts") == "15% tax, 3 days | Not on your map | Not on your map"
+  tab.click("Lift the Jester off the map")
+  expect text_of(tab, ".whereabouts") == "Not on your map | Not on your map | Not on your map"
+}
