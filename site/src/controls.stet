@@ -11,6 +11,7 @@ const middle = Point { tax: 6, festivals: 6 }
 pub table Tool | title: Str {
   trial        | "Try"
   map          | "Map"
+  decree       | "Decree"
 }
 
 // A press that has `strayed` from its first point is no longer a click, even if it comes back.
@@ -76,6 +77,7 @@ fn click(point: Point) {
   match @tool {
     :trial => game.float(point)
     :map => game.place(@chosen, point)
+    :decree => game.toggle_decree(point)
   }
 }
 

@@ -2,6 +2,7 @@
 import widgets/tabs
 
 import ./controls { Tool }
+import ./draft_view { Draft }
 import ./game
 import ./roster_view { Roster }
 import ./rules/sketch { fit }
@@ -21,14 +22,24 @@ pub view Desk() {
     </tabs.Tabs>
     <tabs.Panel id="tools">
       match controls.tool {
-        :trial => <p>
-          "Pick a point to float a trial decree. Your throne rises a notch for each courtier whose hidden circle holds it."
-        </p>
-        :map => <p>
-          "Pick a point to center the {controls.chosen.title}’s circle. Rings mark where it could still be."
-        </p>
+        :trial if game.reign.trials_left() == 0 => {
+          <p>"Your trials are spent. Finish your map, and then choose your three decrees."</p>
+          <Evidence/>
+        }
+        :trial => {
+          <p>
+            "Pick a point to float a trial decree. Your throne rises a notch for each courtier whose hidden circle holds it."
+          </p>
+          <Evidence/>
+        }
+        :map => {
+          <p>
+            "Pick a point to center the {controls.chosen.title}’s circle. Rings mark where it could still be."
+          </p>
+          <Evidence/>
+        }
+        :decree => <Draft/>
       }
-      <Evidence/>
     </tabs.Panel>
   </section>
 }

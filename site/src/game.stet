@@ -18,6 +18,9 @@ pub live height = @reign.latest_trial?.height else 0
 
 pub live courtiers = @reign.realm.courtiers()
 
+// Those whom the draft leaves out, as far as the player's own map can tell.
+pub live left_out = @courtiers.filter(courtier => not @sketch.expects_to_please(courtier))
+
 pub fn mood_of(_courtier: Courtier) -> Mood { :masked }
 
 pub fn float(decree: Point) {
@@ -40,3 +43,13 @@ fn report(trial: Trial) -> Text {
 }
 
 pub fn place(courtier: Courtier, ideal: Point?) { @sketch.place(courtier, ideal) }
+
+pub fn toggle_decree(decree: Point) {
+  @news = if not @sketch.toggle_decree(decree) {
+    "You have three decrees already. Strike one out first."
+  } else if @sketch.draft.has(decree) {
+    "You draft a decree of {decree.describe()}."
+  } else {
+    "You strike out the decree of {decree.describe()}."
+  }
+}

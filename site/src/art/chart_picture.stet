@@ -2,10 +2,11 @@
 import browser
 
 import ../rules/chart { Point, all_points }
+import ../rules/court { numerals }
 import ../rules/realm { Courtier }
 import ../rules/reign { Trial }
 import ../rules/sketch { Sketch, circle_for, fit, is_possible }
-import ./marks { draw_coin, draw_sights, draw_slices, draw_token }
+import ./marks { draw_coin, draw_shield, draw_sights, draw_slices, draw_token }
 import ./parchment { clip_to_field, draw_parchment, ink, side, step, x_of, y_of }
 import ./pen { Frame, Pen, begin_picture, disc, placed, ring }
 import ./portraits { color_of }
@@ -34,6 +35,10 @@ pub fn draw_chart(pen: Pen, frame: Frame, scene: ChartScene) {
   }
 
   for courtier, ideal in scene.sketch.ideals { draw_center(pen, scene, courtier, ideal) }
+  for i, decree in scene.sketch.draft {
+    at_point(pen, decree, () => draw_shield(pen, numerals[i], decree))
+  }
+
   if scene.latest is some(point) { ring(pen, x_of(point), y_of(point), 24.0, ink, 1.5) }
   if scene.aim is some(point) { at_point(pen, point, () => draw_sights(pen)) }
 }

@@ -2,10 +2,11 @@
 import browser
 import math { pi, tau }
 
+import ../rules/chart { Point, last_step }
 import ../rules/realm { Courtier }
 import ../rules/sketch { Fit }
 import ./parchment { ink, paper }
-import ./pen { Pen, disc, placed, ring, shape, stroke, write_number }
+import ./pen { Pen, disc, placed, ring, shape, stroke, write, write_number }
 import ./portraits { Mood, color_of, draw_portrait }
 
 pub const crimson = "#9c2230"
@@ -56,6 +57,22 @@ pub fn draw_token(pen: Pen, courtier: Courtier, mood: Mood) {
   pen.clip()
   placed(pen, 0.0, 6.0, scale: 0.68, () => draw_portrait(pen, courtier, mood))
   pen.restore()
+}
+
+// A final decree's shield leans toward the middle of the chart, so that the edge never cuts it off.
+pub fn draw_shield(pen: Pen, numeral: Str, point: Point) {
+  (right, up) = (
+    if point.tax == last_step { -1.0 } else { 1.0 },
+    if point.festivals == last_step { -1.0 } else { 1.0 },
+  )
+  (x, y) = (29.0 * right, -29.0 * up)
+  ring(pen, 0.0, 0.0, 21.0, crimson, 4.0)
+  placed(pen, x, y, () => {
+    shield = "M-18 -16 h36 v18 q0 12 -18 18 q-18 -6 -18 -18 z"
+    shape(pen, shield, crimson)
+    stroke(pen, shield, "#f6c445", 2.0)
+    write(pen, numeral, 0.0, 1.0, 21.0, "#ffffff", style: "bold")
+  })
 }
 
 pub fn draw_sights(pen: Pen) {

@@ -5,6 +5,7 @@ import ./chart { Circle, Point, all_points, covers, is_within, last_step }
 import ./realm { Courtier, Realm }
 
 pub const decree_count = 3
+pub const numerals: List<Text> = ["I", "II", "III"]
 
 // The dealer looks this many times for a court that's fun, and then settles for any that can be
 // won.

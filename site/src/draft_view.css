@@ -1,0 +1,31 @@
+p { margin: 0 }
+
+.draft {
+  margin: 0;
+  padding: 0;
+  list-style: none;
+}
+
+li {
+  display: flex;
+  align-items: center;
+  gap: 0.55rem;
+  height: 1.85rem;
+  margin: 0;
+}
+
+li span { flex: 1 }
+
+li b {
+  width: 1.7rem;
+  border: 1px solid var(--gold);
+  border-radius: 0.1rem 0.1rem 50% 50%;
+  background: #9c2230;
+  color: white;
+  font-size: 0.9rem;
+  line-height: 1.5rem;
+  text-align: center;
+}
+
+.blank { color: var(--mist) }
+.blank b { border: 1px dashed var(--mist); background: none; color: inherit }

@@ -1,0 +1,13 @@
+// Phrases that several views share.
+import ./rules/realm { Courtier }
+
+// Such as "the Jester, the Duchess and the Bishop".
+pub fn name_all(courtiers: [Courtier], conjunction: Str = "and") -> Text {
+  names = courtiers.map(courtier => "the {courtier.title}")
+  last = names.last() else return "nobody"
+  if names.size == 1 { last } else { "{names[..names.size - 1].join(", ")} {conjunction} {last}" }
+}
+
+expect name_all([]) == "nobody"
+expect name_all([Courtier.bishop]) == "the Bishop"
+expect name_all(Courtier.all[..3], conjunction: "or") == "the Jester, the Duchess or the Bishop"
