@@ -1,4 +1,6 @@
 // The Sinking Throne: find each courtier's circle from the height of the throne alone.
+import widgets/dialog
+
 import ./chart_view { Chart }
 import ./desk_view { Desk }
 import ./hall_view { Hall }
@@ -13,5 +15,6 @@ view Page() {
       <Chart/>
       <Desk/>
     </main>
+    <dialog.ConfirmDialog/>
   </div>
 }

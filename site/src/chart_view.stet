@@ -3,6 +3,7 @@ import browser
 
 import ./art/chart_picture { ChartScene, draw_chart }
 import ./art/pen { Frame, frame_of }
+import ./ceremony
 import ./controls
 import ./game
 import ./rules/chart { Point }
@@ -10,7 +11,7 @@ import ./rules/chart { Point }
 live scene = ChartScene {
   seats: game.reign.realm.seats,
   trials: game.reign.trials,
-  latest: game.reign.latest_trial?.decree,
+  latest: ceremony.latest,
   sketch: controls.shown_sketch,
   placing: controls.placing,
   aim: controls.aim,

@@ -28,7 +28,9 @@ var press: Press? = none
 
 live dragged = if @press is some(press) and press.has_strayed { press.held } else { none }
 
-pub live placing = @dragged else if @tool == :map { some(@chosen) } else { none }
+live is_mapping = @tool == :map and not game.reign.is_over()
+
+pub live placing = @dragged else if @is_mapping { some(@chosen) } else { none }
 
 // A drag changes only what's shown until it ends, so one that's interrupted leaves no trace.
 pub live shown_sketch = with_drag(game.sketch)
@@ -53,6 +55,7 @@ pub fn press_pointer(event: PointerEvent) {
   if event.button != 0 or @press is not none { return }
   @aim = point_under(event.x, event.y, event.width)
   start = @aim else return
+  if game.reign.is_over() { return }
   token = game.sketch.token_at(start)
   if @tool == :map and token is some(courtier) { @chosen = courtier }
   @press = Press { pointer: event.id, start, held: token else @placing }

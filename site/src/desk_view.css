@@ -102,3 +102,5 @@
 .evidence .too-many { background: #e23545; border-radius: 0; rotate: 45deg; scale: 0.85 }
 
 .desk p { margin: 0 }
+
+.hush { color: var(--gold); font-size: 1.15rem; font-style: italic }

@@ -1,47 +1,57 @@
 // The column beside the chart, with the trials that are left, the courtiers and the tools.
 import widgets/tabs
 
+import ./ceremony
 import ./controls { Tool }
 import ./draft_view { Draft }
 import ./game
 import ./roster_view { Roster }
 import ./rules/sketch { fit }
+import ./verdict_view { Judgment }
 
 pub view Desk() {
   <section class="desk" aria-label="Your desk">
-    <Tally/>
+    if ceremony.verdict is some(verdict) { <Judgment verdict={verdict}/> } else { <Tally/> }
     <Roster/>
-    <tabs.Tabs
-      id="tools"
-      aria-label="What a click on the chart does"
-      items={Tool.all}
-      selected={controls.tool}
-      on.select={controls.use_tool(value)}
-    >
-      view label(tool) { {tool.title} }
-    </tabs.Tabs>
-    <tabs.Panel id="tools">
-      match controls.tool {
-        :trial if game.reign.trials_left() == 0 => {
-          <p>"Your trials are spent. Finish your map, and then choose your three decrees."</p>
-          <Evidence/>
-        }
-        :trial => {
-          <p>
-            "Pick a point to float a trial decree. Your throne rises a notch for each courtier whose hidden circle holds it."
-          </p>
-          <Evidence/>
-        }
-        :map => {
-          <p>
-            "Pick a point to center the {controls.chosen.title}’s circle. Rings mark where it could still be."
-          </p>
-          <Evidence/>
-        }
-        :decree => <Draft/>
-      }
-    </tabs.Panel>
+    if not game.reign.is_over() {
+      <Tools/>
+    } else if ceremony.verdict is none {
+      <p class="hush">"Hear ye! The masks come off, and the decrees are read…"</p>
+    }
   </section>
+}
+
+view Tools() {
+  <tabs.Tabs
+    id="tools"
+    aria-label="What a click on the chart does"
+    items={Tool.all}
+    selected={controls.tool}
+    on.select={controls.use_tool(value)}
+  >
+    view label(tool) { {tool.title} }
+  </tabs.Tabs>
+  <tabs.Panel id="tools">
+    match controls.tool {
+      :trial if game.reign.trials_left() == 0 => {
+        <p>"Your trials are spent. Finish your map, and then choose your three decrees."</p>
+        <Evidence/>
+      }
+      :trial => {
+        <p>
+          "Pick a point to float a trial decree. Your throne rises a notch for each courtier whose hidden circle holds it."
+        </p>
+        <Evidence/>
+      }
+      :map => {
+        <p>
+          "Pick a point to center the {controls.chosen.title}’s circle. Rings mark where it could still be."
+        </p>
+        <Evidence/>
+      }
+      :decree => <Draft/>
+    }
+  </tabs.Panel>
 }
 
 // This is the key to the coins, and counts each kind.

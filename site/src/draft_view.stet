@@ -1,8 +1,10 @@
 // The three decrees that the player means to proclaim.
 import icons { Icon }
+import widgets/dialog
 
+import ./ceremony
 import ./game
-import ./rules/court { numerals }
+import ./rules/court { decree_count, numerals }
 import ./wording { name_all }
 
 pub view Draft() {
@@ -38,4 +40,23 @@ pub view Draft() {
       </li>
     }
   </ol>
+  <button class="primary" disabled={@draft.size < decree_count} on.click={await proclaim_if_sure()}>
+    "Proclaim all three"
+  </button>
+}
+
+// A proclamation can't be taken back, so the player is asked if their own map foresees a loss.
+fn proclaim_if_sure() {
+  if not game.left_out.is_empty() {
+    warning = "By your map, nothing here pleases {name_all(game.left_out, conjunction: "or")}. This ends your reign."
+    is_sure = await dialog.confirm(
+      "Proclaim anyway?",
+      detail: warning,
+      accept: "Proclaim",
+      decline: "Think again",
+    )
+    if not is_sure { return }
+  }
+
+  ceremony.proclaim()
 }

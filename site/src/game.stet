@@ -1,5 +1,4 @@
 // The state of the game that's being played, and the moves that change it.
-import ./art/portraits { Mood }
 import ./rules/chart { Point }
 import ./rules/realm { Courtier }
 import ./rules/reign { Reign, Trial }
@@ -14,14 +13,15 @@ pub var news = "Pick a point on the chart, and watch your throne."
 // This goes up whenever the court hears a decree, so that the throne can stir.
 pub var decrees_heard = 0
 
-pub live height = @reign.latest_trial?.height else 0
-
 pub live courtiers = @reign.realm.courtiers()
 
 // Those whom the draft leaves out, as far as the player's own map can tell.
 pub live left_out = @courtiers.filter(courtier => not @sketch.expects_to_please(courtier))
 
-pub fn mood_of(_courtier: Courtier) -> Mood { :masked }
+pub fn announce(words: Str) {
+  @news = words
+  @decrees_heard += 1
+}
 
 pub fn float(decree: Point) {
   outcome = @reign.float(decree)
@@ -42,9 +42,13 @@ fn report(trial: Trial) -> Text {
   "{trial.decree.describe()}: the throne stands {trial.height.with_noun("notch", "notches")} high."
 }
 
-pub fn place(courtier: Courtier, ideal: Point?) { @sketch.place(courtier, ideal) }
+// The map is part of the verdict, so it can't be touched up afterward.
+pub fn place(courtier: Courtier, ideal: Point?) {
+  if not @reign.is_over() { @sketch.place(courtier, ideal) }
+}
 
 pub fn toggle_decree(decree: Point) {
+  if @reign.is_over() { return }
   @news = if not @sketch.toggle_decree(decree) {
     "You have three decrees already. Strike one out first."
   } else if @sketch.draft.has(decree) {
@@ -53,3 +57,5 @@ pub fn toggle_decree(decree: Point) {
     "You strike out the decree of {decree.describe()}."
   }
 }
+
+pub fn proclaim() -> Bool { @reign.proclaim(@sketch.draft) }

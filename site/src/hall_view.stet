@@ -4,12 +4,13 @@ import browser
 import ./art/hall_motion { Motion }
 import ./art/hall_picture { HallScene, draw_hall }
 import ./art/pen { Frame, frame_of }
+import ./ceremony
 import ./game
 
 // A hidden tab gets no frames, so a long gap counts as a short one.
 const longest_frame_ms = 50.0
 
-live scene = HallScene { moods: game.courtiers.map(game.mood_of), height: game.height }
+live scene = HallScene { moods: game.courtiers.map(ceremony.mood_of), height: ceremony.height }
 
 fn animate(canvas: HTMLCanvasElement) {
   pen = canvas.get_context("2d") else return

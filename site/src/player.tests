@@ -45,3 +45,21 @@ pub fn place(tab: BrowserTab, title: Str, tax: Int, festivals: Int) {
   tab.click(css("button.seat", showing: title))
   pick(tab, tax, festivals)
 }
+
+pub fn map_first_barony(tab: BrowserTab) {
+  place(tab, "Jester", 4, 6)
+  place(tab, "Duchess", 7, 10)
+  place(tab, "Bishop", 11, 10)
+}
+
+pub fn draft(tab: BrowserTab, decrees: [(Int, Int)]) {
+  tab.click("Decree")
+  for (tax, festivals) in decrees { pick(tab, tax, festivals) }
+}
+
+// A long wait is quicker with few frames to draw.
+pub fn sit_through_reading(tab: BrowserTab) {
+  tab.set_frame_rate(4)
+  wait(7s)
+  tab.set_frame_rate(60)
+}

@@ -13,7 +13,7 @@ li {
   transition: background-color 0.15s;
 }
 
-li:has(button.seat:hover) { background: #ffffff0d }
+li:has(button.seat:enabled:hover) { background: #ffffff0d }
 
 li.chosen {
   background: color-mix(in srgb, var(--color) 22%, transparent);
@@ -30,6 +30,8 @@ li.chosen {
   color: inherit;
   text-align: start;
 }
+
+.seat:disabled { opacity: 1; cursor: default }
 
 canvas {
   flex: none;

@@ -4,6 +4,7 @@ import icons { Icon }
 
 import ./art/pen { Frame, begin_picture, placed }
 import ./art/portraits { Mood, color_of, draw_portrait }
+import ./ceremony
 import ./controls
 import ./game
 import ./rules/realm { Courtier }
@@ -22,9 +23,10 @@ view Seat(courtier: Courtier) {
       class="plain seat"
       aria-label="Place the {courtier.title}, radius {radius_of(courtier)}"
       aria-pressed={controls.placing == courtier}
+      disabled={game.reign.is_over()}
       on.click={controls.choose(courtier)}
     >
-      <Portrait courtier={courtier} mood={game.mood_of(courtier)}/>
+      <Portrait courtier={courtier} mood={ceremony.mood_of(courtier)}/>
       <span>
         <span>
           <b>{courtier.title}</b>" "<small class="radius">"radius {radius_of(courtier)}"</small>
@@ -32,7 +34,7 @@ view Seat(courtier: Courtier) {
         <small class="whereabouts">{@ideal?.describe_briefly() else "Not on your map"}</small>
       </span>
     </button>
-    if @ideal is not none {
+    if @ideal is not none and not game.reign.is_over() {
       <button
         class="ghost icon small"
         aria-label="Lift the {courtier.title} off the map"

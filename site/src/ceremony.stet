@@ -1,0 +1,67 @@
+// The end of a reign, where the three decrees are read out one at a time. The outcome is settled
+// before the reading begins, so this is only for show.
+import ./art/portraits { Mood }
+import ./game
+import ./rules/chart { Point, height_at }
+import ./rules/court { decree_count, numerals }
+import ./rules/realm { Courtier }
+import ./rules/verdict { judge }
+import ./wording { name_all }
+
+const time_per_decree = 2200ms
+
+var decrees_read = decree_count
+
+live court = game.reign.revealed_court()
+live heard = if game.reign.is_over() { game.reign.proclaimed[..@decrees_read] } else { [] }
+
+// The verdict, and the truth that goes with it, wait for the end of the reading.
+pub live verdict = if read_out.running { none } else { judge(game.reign, game.sketch) }
+
+// The decree that the throne stands on, whether it's a trial or a final one.
+pub live latest = @heard.last() else game.reign.latest_trial?.decree
+
+pub live height = match (@court, @heard.last()) {
+  (some(court), some(decree)) => height_at(court.circles, decree)
+  else => game.reign.latest_trial?.height else 0
+}
+
+pub fn proclaim() {
+  if game.proclaim() { read_out() }
+}
+
+action read_out() {
+  restart if running
+
+  for i, decree in copy game.reign.proclaimed {
+    @decrees_read = i + 1
+    approvers = game.courtiers.filter(courtier => approves(courtier, decree))
+    game.announce("Decree {numerals[i]} pleases {name_all(approvers)}.")
+    await sleep(time_per_decree)
+  }
+
+  game.announce(last_words())
+}
+
+pub fn stop() {
+  read_out.stop()
+  @decrees_read = decree_count
+}
+
+pub fn last_words() -> Text {
+  foes = game.courtiers.filter(courtier => not is_pleased(courtier))
+  if foes.is_empty() { return "The whole court is content. Long may you reign!" }
+  "Nothing pleased {name_all(foes, conjunction: "or")}, so into the moat you go."
+}
+
+fn approves(courtier: Courtier, decree: Point) -> Bool {
+  @court is some(court) and court.circles[courtier.seat()].contains(decree)
+}
+
+fn is_pleased(courtier: Courtier) -> Bool { @heard.any(decree => approves(courtier, decree)) }
+
+pub fn mood_of(courtier: Courtier) -> Mood {
+  if not game.reign.is_over() { return :masked }
+  if is_pleased(courtier) { return :pleased }
+  if @verdict is none { :waiting } else { :angry }
+}

@@ -1,0 +1,71 @@
+import test_tabs { css, wait }
+
+import ./player {
+  drag, draft, map_first_barony, open_first_barony, pick, place, sit_through_reading, text_of,
+}
+
+with test_tabs
+
+test "the decrees are read one by one, and a perfect reign earns three crowns" {
+  tab = open_first_barony()
+  map_first_barony(tab)
+  draft(tab, [(6, 8), (0, 0)])
+  expect tab.is_disabled("Proclaim all three")
+  pick(tab, 11, 7)
+  tab.set_frame_rate(4)
+  tab.click("Proclaim all three")
+
+  for (words, notch) in [
+    ("I pleases the Jester and the Duchess", 2),
+    ("II pleases nobody", 0),
+    ("III pleases the Bishop", 1),
+  ] {
+    expect text_of(tab, "#news") == "Decree {words}."
+    expect tab.name_of(css("#hall")) == "The throne stands at notch {notch} of 3."
+    expect tab.count(css("#verdict")) == 0
+    wait(2200ms)
+  }
+
+  expect text_of(tab, "#news") == "The whole court is content. Long may you reign!"
+  expect text_of(tab, "#verdict, #crowns") == "Your Majesty the Wise | 3 of 3 crowns"
+  expect text_of(tab, ".earned")
+    == "Everyone was pleased | Your map was true | 0 trials, with par at 24"
+}
+
+test "a wrong map can promise a win and still lose" {
+  tab = open_first_barony()
+  map_first_barony(tab)
+  place(tab, "Bishop", 11, 9)
+  draft(tab, [(6, 8), (0, 0), (11, 6)])
+  tab.click("Proclaim all three")
+  sit_through_reading(tab)
+  expect text_of(tab, "#news") == "Nothing pleased the Bishop, so into the moat you go."
+  expect text_of(tab, "#verdict, #crowns") == "Your Majesty the Damp | 0 of 3 crowns"
+  expect tab.count(css(".earned")) == 0
+}
+
+test "the player is asked before a proclamation that their map expects to fail" {
+  tab = open_first_barony()
+  place(tab, "Jester", 4, 6)
+  draft(tab, [(6, 8), (0, 0), (11, 7)])
+  tab.click("Proclaim all three")
+  expect tab.has_text(css("dialog"), "nothing here pleases the Duchess or the Bishop.")
+  tab.click("Think again")
+  tab.click("Proclaim all three")
+  tab.click("Proclaim")
+  sit_through_reading(tab)
+  expect text_of(tab, "#verdict, #crowns") == "Your Majesty the Bold | 2 of 3 crowns"
+}
+
+test "the map can't be changed once the decrees are proclaimed" {
+  tab = open_first_barony()
+  map_first_barony(tab)
+  draft(tab, [(6, 8), (0, 0), (11, 7)])
+  tab.click("Proclaim all three")
+  drag(tab, (4, 6), (2, 2))
+  pick(tab, 6, 8)
+  tab.press("enter")
+  sit_through_reading(tab)
+  drag(tab, (7, 10), (2, 2))
+  expect text_of(tab, "#crowns") == "3 of 3 crowns"
+}
