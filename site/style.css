@@ -13,6 +13,9 @@
   --gold: #f6c445;
   --cream: #f4e9cf;
   --mist: #b9b0d4;
+  --secondary: #3a3260;
+  --accent: #3a3260;
+  --muted-foreground: var(--mist);
 }
 
 html { background: var(--night) }
@@ -52,6 +55,12 @@ main {
   grid-template-columns: minmax(0, 1fr) var(--chart-size) minmax(17.5rem, 1fr);
   gap: 1rem;
   align-items: start;
+}
+
+dialog, .floating-panel, .toast {
+  border: 1px solid var(--edge);
+  background: var(--stone);
+  color: var(--cream);
 }
 
 canvas { display: block }

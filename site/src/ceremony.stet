@@ -5,6 +5,7 @@ import ./game
 import ./rules/chart { Point, height_at }
 import ./rules/court { decree_count, numerals }
 import ./rules/realm { Courtier }
+import ./rules/sketch { Sketch, true_ideals }
 import ./rules/verdict { judge }
 import ./wording { name_all }
 
@@ -17,6 +18,19 @@ live heard = if game.reign.is_over() { game.reign.proclaimed[..@decrees_read] } 
 
 // The verdict, and the truth that goes with it, wait for the end of the reading.
 pub live verdict = if read_out.running { none } else { judge(game.reign, game.sketch) }
+
+pub live truth = if @verdict is not none and @court is some(court) {
+  some(Sketch { ideals: true_ideals(court), draft: game.sketch.draft })
+} else {
+  none
+}
+
+// A player who lost is shown what would have won, less any decree that pleases nobody.
+pub live remedy = if @verdict?.is_won == false and @court is some(court) {
+  court.solution.filter(decree => height_at(court.circles, decree) > 0)
+} else {
+  []
+}
 
 // The decree that the throne stands on, whether it's a trial or a final one.
 pub live latest = @heard.last() else game.reign.latest_trial?.decree

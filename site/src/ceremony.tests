@@ -1,7 +1,8 @@
 import test_tabs { css, wait }
 
 import ./player {
-  drag, draft, map_first_barony, open_first_barony, pick, place, sit_through_reading, text_of,
+  aim_at, color_on_chart, drag, draft, map_first_barony, open_first_barony, pick, place,
+  sit_through_reading, text_of,
 }
 
 with test_tabs
@@ -68,4 +69,24 @@ test "the map can't be changed once the decrees are proclaimed" {
   sit_through_reading(tab)
   drag(tab, (7, 10), (2, 2))
   expect text_of(tab, "#crowns") == "3 of 3 crowns"
+}
+
+test "the verdict shows the true circles, and what would have won" {
+  tab = open_first_barony()
+  place(tab, "Jester", 4, 6)
+  place(tab, "Bishop", 9, 2)
+  draft(tab, [(0, 0), (1, 0), (2, 0)])
+  tab.click("Proclaim all three")
+  tab.click("Proclaim")
+  expect color_on_chart(tab, 11.0, 7.0) == "#a8936a"
+  sit_through_reading(tab)
+
+  expect color_on_chart(tab, 11.0, 7.0) == "#8a5be0"
+  expect color_on_chart(tab, 9.0, 3.0) == "#a8936a"
+  expect text_of(tab, ".whereabouts")
+    == "Found at 20% tax, 6 days | Hid at 35% tax, 10 days | Hid at 55% tax, 10 days"
+  expect color_on_chart(tab, 3.0, 4.0) == "#ffe14d" and color_on_chart(tab, 9.0, 12.0) == "#ffe14d"
+
+  aim_at(tab, 8, 10)
+  expect text_of(tab, "#readout") == "40% tax, 10 festival days. It pleases: Duchess, Bishop."
 }

@@ -7,14 +7,25 @@ import ./ceremony
 import ./controls
 import ./game
 import ./rules/chart { Point }
+import ./rules/realm { Courtier }
 
 live scene = ChartScene {
-  seats: game.reign.realm.seats,
+  moods: game.courtiers.map(ceremony.mood_of),
   trials: game.reign.trials,
   latest: ceremony.latest,
-  sketch: controls.shown_sketch,
+  sketch: ceremony.truth else controls.shown_sketch,
+  guesses: guesses(),
+  remedy: ceremony.remedy,
   placing: controls.placing,
   aim: controls.aim,
+}
+
+// Dashes show where a circle is about to go, or at the end where the player thought that it was.
+fn guesses() -> Map<Courtier, Point> {
+  if ceremony.truth is not none { return game.sketch.ideals }
+  var ideals = Map<Courtier, Point>()
+  if (controls.placing, controls.aim) is (some(courtier), some(aim)) { ideals[courtier] = aim }
+  ideals
 }
 
 // All that the chart shows about a point, in words.
@@ -22,7 +33,8 @@ fn read_out(point: Point) -> Text {
   var words = "{point.describe()}."
   if game.reign.trial_at(point) is some(trial) { words += " Height {trial.height}." }
   titles = @scene.sketch.courtiers_at(point).map(courtier => courtier.title)
-  if not titles.is_empty() { words += " On your map: {titles.join(", ")}." }
+  source = if ceremony.truth is none { "On your map" } else { "It pleases" }
+  if not titles.is_empty() { words += " {source}: {titles.join(", ")}." }
   words
 }
 
@@ -54,7 +66,12 @@ pub view Chart() {
       on.keydown={controls.press_key(event)}
     ></canvas>
     <p id="readout" aria-live="polite">
-      if controls.aim is some(point) { {read_out(point)} }
+      if controls.aim is some(point) {
+        {read_out(point)}
+      } else if ceremony.truth is not none {
+        "The solid circles are the truth, and any dashed ones are your guesses."
+        if not ceremony.remedy.is_empty() { " The stars would have pleased everyone." }
+      }
     </p>
   </section>
 }

@@ -1,7 +1,7 @@
 // The throne room's canvas, and the herald's news under it.
 import browser
 
-import ./art/hall_motion { Motion }
+import ./art/hall_motion { Motion, at_rest }
 import ./art/hall_picture { HallScene, draw_hall }
 import ./art/pen { Frame, frame_of }
 import ./ceremony
@@ -10,11 +10,17 @@ import ./game
 // A hidden tab gets no frames, so a long gap counts as a short one.
 const longest_frame_ms = 50.0
 
-live scene = HallScene { moods: game.courtiers.map(ceremony.mood_of), height: ceremony.height }
+live scene = HallScene {
+  moods: game.courtiers.map(ceremony.mood_of),
+  height: ceremony.height,
+  is_won: ceremony.verdict?.is_won,
+}
+
+live is_deposed = @scene.is_won == false
 
 fn animate(canvas: HTMLCanvasElement) {
   pen = canvas.get_context("2d") else return
-  var motion = Motion { notches: F64(@scene.height) }
+  var motion = at_rest(@scene.height, @is_deposed)
   var painted: (Frame, HallScene, Motion)? = none
   var decrees_heard = game.decrees_heard
   var last_frame = await Window.next_frame()
@@ -26,9 +32,9 @@ fn animate(canvas: HTMLCanvasElement) {
     now = await Window.next_frame()
     if decrees_heard != game.decrees_heard { motion.bump() }
     if Window.matches_media("(prefers-reduced-motion: reduce)") {
-      motion.settle(@scene.height)
+      motion = at_rest(@scene.height, @is_deposed)
     } else {
-      motion.advance(min(now - last_frame, longest_frame_ms) / 1000.0, @scene.height)
+      motion.advance(min(now - last_frame, longest_frame_ms) / 1000.0, @scene.height, @is_deposed)
     }
 
     decrees_heard = game.decrees_heard

@@ -31,7 +31,7 @@ view Seat(courtier: Courtier) {
         <span>
           <b>{courtier.title}</b>" "<small class="radius">"radius {radius_of(courtier)}"</small>
         </span>
-        <small class="whereabouts">{@ideal?.describe_briefly() else "Not on your map"}</small>
+        <small class="whereabouts">{whereabouts(courtier)}</small>
       </span>
     </button>
     if @ideal is not none and not game.reign.is_over() {
@@ -44,6 +44,15 @@ view Seat(courtier: Courtier) {
       </button>
     }
   </li>
+}
+
+fn whereabouts(courtier: Courtier) -> Text {
+  guess = game.sketch.ideals.get(courtier)
+  ideal = ceremony.truth?.ideals.get(courtier) else {
+    return guess?.describe_briefly() else "Not on your map"
+  }
+
+  "{if guess == ideal { "Found at" } else { "Hid at" }} {ideal.describe_briefly()}"
 }
 
 fn radius_of(courtier: Courtier) -> Text {

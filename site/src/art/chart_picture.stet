@@ -6,18 +6,19 @@ import ../rules/court { numerals }
 import ../rules/realm { Courtier }
 import ../rules/reign { Trial }
 import ../rules/sketch { Sketch, circle_for, fit, is_possible }
-import ./marks { draw_coin, draw_shield, draw_sights, draw_slices, draw_token }
+import ./marks { crimson, draw_coin, draw_shield, draw_sights, draw_slices, draw_star, draw_token }
 import ./parchment { clip_to_field, draw_parchment, ink, side, step, x_of, y_of }
 import ./pen { Frame, Pen, begin_picture, disc, placed, ring }
-import ./portraits { color_of }
+import ./portraits { Mood, color_of }
 
-// `placing` is the courtier whose circle the player is about to put down.
 pub data ChartScene {
-  seats: Int,
+  moods: List<Mood>,  // There's one for each seat at court.
   trials: List<Trial>,
   latest: Point?,
-  sketch: Sketch,
-  placing: Courtier?,
+  sketch: Sketch,  // This is the player's map until the verdict, and then the true one.
+  guesses: Map<Courtier, Point>,  // These are drawn dashed.
+  placing: Courtier?,  // This courtier's circle is about to be put down.
+  remedy: List<Point>,
   aim: Point?,
 }
 
@@ -35,10 +36,9 @@ pub fn draw_chart(pen: Pen, frame: Frame, scene: ChartScene) {
   }
 
   for courtier, ideal in scene.sketch.ideals { draw_center(pen, scene, courtier, ideal) }
-  for i, decree in scene.sketch.draft {
-    at_point(pen, decree, () => draw_shield(pen, numerals[i], decree))
-  }
+  for i, decree in scene.sketch.draft { draw_decree(pen, scene, numerals[i], decree) }
 
+  for decree in scene.remedy { at_point(pen, decree, () => draw_star(pen)) }
   if scene.latest is some(point) { ring(pen, x_of(point), y_of(point), 24.0, ink, 1.5) }
   if scene.aim is some(point) { at_point(pen, point, () => draw_sights(pen)) }
 }
@@ -54,8 +54,8 @@ fn draw_circles(pen: Pen, scene: ChartScene) {
   }
 
   pen.set_line_dash([7, 9])
-  if (scene.placing, scene.aim) is (some(courtier), some(aim)) {
-    ring(pen, x_of(aim), y_of(aim), radius_of(courtier), color_of(courtier), 3.0)
+  for courtier, ideal in scene.guesses {
+    ring(pen, x_of(ideal), y_of(ideal), radius_of(courtier), color_of(courtier), 2.5)
   }
 
   pen.restore()
@@ -68,7 +68,7 @@ fn draw_dot(pen: Pen, scene: ChartScene, point: Point) {
   disc(pen, 0.0, 0.0, 2.5, "#a8936a")
   draw_slices(pen, scene.sketch.courtiers_at(point), 5.5)
   courtier = scene.placing else return
-  if is_possible(circle_for(courtier, point), scene.trials, scene.seats) {
+  if is_possible(circle_for(courtier, point), scene.trials, scene.moods.size) {
     ring(
       pen,
       0.0,
@@ -88,10 +88,22 @@ fn draw_trial(pen: Pen, scene: ChartScene, trial: Trial) {
 // A token shrinks and steps aside if it would hide a trial's height.
 fn draw_center(pen: Pen, scene: ChartScene, courtier: Courtier, ideal: Point) {
   (x, y) = (x_of(ideal), y_of(ideal))
+  mood = scene.moods.get(courtier.seat()) else return
   if scene.has_trial_at(ideal) {
     ring(pen, x, y, 23.0, color_of(courtier), 6.0)
-    placed(pen, x - 20.0, y - 20.0, scale: 0.6, () => draw_token(pen, courtier, :masked))
+    placed(pen, x - 20.0, y - 20.0, scale: 0.6, () => draw_token(pen, courtier, mood))
   } else {
-    placed(pen, x, y, () => draw_token(pen, courtier, :masked))
+    placed(pen, x, y, () => draw_token(pen, courtier, mood))
+  }
+}
+
+// A shield steps aside too, for a trial or a token.
+fn draw_decree(pen: Pen, scene: ChartScene, numeral: Str, decree: Point) {
+  (x, y) = (x_of(decree), y_of(decree))
+  if scene.has_trial_at(decree) or scene.sketch.token_at(decree) is not none {
+    ring(pen, x, y, 23.0, crimson, 4.0)
+    placed(pen, x + 19.0, y - 19.0, scale: 0.8, () => draw_shield(pen, numeral))
+  } else {
+    placed(pen, x, y, () => draw_shield(pen, numeral))
   }
 }

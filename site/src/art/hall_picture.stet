@@ -1,5 +1,6 @@
 // Everything that's drawn in the throne room.
 import browser
+import math { pi, tau }
 
 import ../rules/realm { Courtier }
 import ./hall_layout { Layout }
@@ -13,8 +14,8 @@ import ./throne {
 
 const gauge_x = -70.0
 
-// There's a mood for each seat at court.
-pub data HallScene { moods: List<Mood>, height: Int }
+// There's a mood for each seat at court, and `is_won` is none until the verdict.
+pub data HallScene { moods: List<Mood>, height: Int, is_won: Bool? }
 
 pub fn draw_hall(pen: Pen, frame: Frame, scene: HallScene, motion: Motion) {
   layout = Layout(frame, scene.moods.size)
@@ -32,17 +33,43 @@ pub fn draw_hall(pen: Pen, frame: Frame, scene: HallScene, motion: Motion) {
     draw_pillar(pen, layout.height - footplate)
     shape(pen, "M-42 -63 l-15 7 l15 7 z", gold)
     draw_throne(pen)
-    draw_monarch(pen, temper_at(scene.height), (motion.clock * 3.0).sin())
   })
 
-  placed(pen, 0.0, footplate - 101.0, () => draw_crown(pen))
+  draw_occupant(pen, layout, scene, motion)
   draw_water(pen, layout, layout.waterline, motion.clock)
+  if scene.is_won == true { draw_confetti(pen, layout, motion.clock) }
 }
 
-table temper_at(height: Int) -> Temper {
-  0    => :glum
-  1    => :calm
-  else => :delighted
+table temper_at(is_won: Bool?, height: Int) -> Temper {
+  some(true)  | _ => :delighted
+  some(false) | _ => :glum
+  none        | 0 => :glum
+  none        | 1 => :calm
+  none        | _ => :delighted
+}
+
+// A deposed monarch turns a somersault into the moat, and the crown drops onto the seat. The throne
+// itself stays on its notch.
+fn draw_occupant(pen: Pen, layout: Layout, scene: HallScene, motion: Motion) {
+  fall = motion.fall
+  lap_y = layout.footplate_y(motion.notches) - 55.0
+  afloat_y = layout.waterline + 8.0 + 2.5 * (motion.clock * 2.4).sin()
+  y = lap_y + (afloat_y - lap_y) * fall * fall - 90.0 * (pi * fall).sin()
+  placed(pen, 96.0 * fall, y, angle: tau * fall, () => {
+    pen.translate(0, 55)
+    draw_monarch(pen, temper_at(scene.is_won, scene.height), (motion.clock * 3.0).sin())
+  })
+
+  placed(pen, 0.0, lap_y - 46.0 + 66.0 * fall * fall, angle: -0.2 * fall, () => draw_crown(pen))
+}
+
+fn draw_confetti(pen: Pen, layout: Layout, clock: F64) {
+  for i in 0..60 {
+    x = (F64(i * i * 31 % 97) / 97.0 - 0.5) * layout.width + 10.0 * (clock * 2.0 + F64(i)).sin()
+    y = (F64(i * 173) + clock * F64(45 + i % 7 * 9)) % layout.waterline
+    color = if i % 2 == 0 { gold } else { color_of(Courtier.all[i / 2 % Courtier.all.size]) }
+    placed(pen, x, y, angle: clock * 3.0 + F64(i), () => box(pen, -4.0, -2.0, 8.0, 4.0, color))
+  }
 }
 
 fn draw_balcony(pen: Pen, courtier: Courtier, mood: Mood, clock: F64) {

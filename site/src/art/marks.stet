@@ -2,7 +2,6 @@
 import browser
 import math { pi, tau }
 
-import ../rules/chart { Point, last_step }
 import ../rules/realm { Courtier }
 import ../rules/sketch { Fit }
 import ./parchment { ink, paper }
@@ -59,20 +58,18 @@ pub fn draw_token(pen: Pen, courtier: Courtier, mood: Mood) {
   pen.restore()
 }
 
-// A final decree's shield leans toward the middle of the chart, so that the edge never cuts it off.
-pub fn draw_shield(pen: Pen, numeral: Str, point: Point) {
-  (right, up) = (
-    if point.tax == last_step { -1.0 } else { 1.0 },
-    if point.festivals == last_step { -1.0 } else { 1.0 },
-  )
-  (x, y) = (29.0 * right, -29.0 * up)
-  ring(pen, 0.0, 0.0, 21.0, crimson, 4.0)
-  placed(pen, x, y, () => {
-    shield = "M-18 -16 h36 v18 q0 12 -18 18 q-18 -6 -18 -18 z"
-    shape(pen, shield, crimson)
-    stroke(pen, shield, "#f6c445", 2.0)
-    write(pen, numeral, 0.0, 1.0, 21.0, "#ffffff", style: "bold")
-  })
+// A final decree is a shield with its numeral on it.
+pub fn draw_shield(pen: Pen, numeral: Str) {
+  shield = "M-18 -17 h36 v18 q0 13 -18 20 q-18 -7 -18 -20 z"
+  shape(pen, shield, crimson)
+  stroke(pen, shield, "#f6c445", 2.0)
+  write(pen, numeral, 0.0, 1.0, 21.0, "#ffffff", style: "bold")
+}
+
+pub fn draw_star(pen: Pen) {
+  star = "M0 -22 l6.5 13.5 l14.5 2 l-10.5 10.5 l2.5 14.5 l-13 -7 l-13 7 l2.5 -14.5 l-10.5 -10.5 l14.5 -2 z"
+  shape(pen, star, "#ffe14d")
+  stroke(pen, star, ink, 2.5)
 }
 
 pub fn draw_sights(pen: Pen) {

@@ -17,6 +17,13 @@ pub fn circle_for(courtier: Courtier, ideal: Point) -> Circle {
   Circle { center: ideal, width: courtier.width }
 }
 
+// The map that a player would have drawn who knew everything.
+pub fn true_ideals(court: Court) -> Map<Courtier, Point> {
+  var ideals = Map<Courtier, Point>()
+  for seat, circle in court.circles { ideals[Courtier.all[seat]] = circle.center }
+  ideals
+}
+
 pub fn Sketch.circle_of(self, courtier: Courtier) -> Circle? {
   circle_for(courtier, try @ideals.get(courtier))
 }
