@@ -45,6 +45,12 @@ pub fn use_tool(choice: Tool) {
   @tool = choice
 }
 
+pub fn reset() {
+  cancel()
+  @tool = :trial
+  @chosen = :jester
+}
+
 pub fn choose(courtier: Courtier) {
   use_tool(:map)
   @chosen = courtier

@@ -5,6 +5,7 @@ import widgets/dialog
 import ./ceremony
 import ./game
 import ./rules/court { decree_count, numerals }
+import ./rules/saved { Saved }
 import ./wording { name_all }
 
 pub view Draft() {
@@ -49,13 +50,16 @@ pub view Draft() {
 fn proclaim_if_sure() {
   if not game.left_out.is_empty() {
     warning = "By your map, nothing here pleases {name_all(game.left_out, conjunction: "or")}. This ends your reign."
+    asked_about = Saved.of(game.reign, game.sketch)
     is_sure = await dialog.confirm(
       "Proclaim anyway?",
       detail: warning,
       accept: "Proclaim",
       decline: "Think again",
     )
-    if not is_sure { return }
+
+    // Another tab may have changed the game while the question was open.
+    if not is_sure or Saved.of(game.reign, game.sketch) != asked_about { return }
   }
 
   ceremony.proclaim()

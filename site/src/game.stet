@@ -2,13 +2,17 @@
 import ./rules/chart { Point }
 import ./rules/realm { Courtier }
 import ./rules/reign { Reign, Trial }
+import ./rules/saved { Saved }
 import ./rules/sketch { Sketch }
+import ./succession
+
+const invitation = "Pick a point on the chart, and watch your throne."
 
 pub var reign = Reign(:barony, 1)
 pub var sketch = Sketch {}
 
 // What the herald last said, which a screen reader says too.
-pub var news = "Pick a point on the chart, and watch your throne."
+pub var news = invitation
 
 // This goes up whenever the court hears a decree, so that the throne can stir.
 pub var decrees_heard = 0
@@ -18,6 +22,12 @@ pub live courtiers = @reign.realm.courtiers()
 // Those whom the draft leaves out, as far as the player's own map can tell.
 pub live left_out = @courtiers.filter(courtier => not @sketch.expects_to_please(courtier))
 
+pub fn restore(saved: Saved) {
+  @reign = saved.restore_reign()
+  @sketch = saved.restore_sketch()
+  @news = if @reign.latest_trial is some(trial) { report(trial) } else { invitation }
+}
+
 pub fn announce(words: Str) {
   @news = words
   @decrees_heard += 1
@@ -25,7 +35,11 @@ pub fn announce(words: Str) {
 
 pub fn float(decree: Point) {
   outcome = @reign.float(decree)
-  if outcome is :floated | :recalled { @decrees_heard += 1 }
+  if outcome is :floated | :recalled {
+    @decrees_heard += 1
+    succession.save()
+  }
+
   @news = match (outcome, @reign.latest_trial) {
     (:floated, some(trial)) => report(trial)
     (:recalled, some(trial)) => "{report(trial)} You had tried that, so it was free."
@@ -44,7 +58,9 @@ fn report(trial: Trial) -> Text {
 
 // The map is part of the verdict, so it can't be touched up afterward.
 pub fn place(courtier: Courtier, ideal: Point?) {
-  if not @reign.is_over() { @sketch.place(courtier, ideal) }
+  if @reign.is_over() { return }
+  @sketch.place(courtier, ideal)
+  succession.save()
 }
 
 pub fn toggle_decree(decree: Point) {
@@ -56,6 +72,12 @@ pub fn toggle_decree(decree: Point) {
   } else {
     "You strike out the decree of {decree.describe()}."
   }
+
+  succession.save()
 }
 
-pub fn proclaim() -> Bool { @reign.proclaim(@sketch.draft) }
+pub fn proclaim() -> Bool {
+  if not @reign.proclaim(@sketch.draft) { return false }
+  succession.save()
+  true
+}

@@ -1,0 +1,58 @@
+import test_tabs { css, open_blank_tab }
+
+import ./player { draft, open_first_barony, pick, place, text_of }
+
+with test_tabs
+
+test "a reload keeps the trials, the map, the draft and the throne's height" {
+  tab = open_first_barony()
+  for (tax, festivals) in [(8, 10), (0, 0), (8, 10)] { pick(tab, tax, festivals) }
+  tab.reload()
+  expect text_of(tab, "#trials-left") == "34 trials left"
+  expect tab.name_of(css("#hall")) == "The throne stands at notch 2 of 3."
+  place(tab, "Duchess", 3, 4)
+  tab.reload()
+  expect text_of(tab, ".whereabouts") == "Not on your map | 15% tax, 4 days | Not on your map"
+  draft(tab, [(1, 2)])
+  tab.reload()
+  tab.click("Decree")
+  expect text_of(tab, ".draft span").starts_with("5% tax, 2 festival days | Not yet")
+}
+
+test "a reload in the middle of the reading doesn't escape the verdict" {
+  tab = open_first_barony()
+  draft(tab, [(0, 0), (1, 0), (4, 6)])
+  tab.click("Proclaim all three")
+  tab.click("Proclaim")
+  tab.reload()
+  expect text_of(tab, "#crowns") == "0 of 3 crowns"
+  expect text_of(tab, "#news")
+    == "Nothing pleased the Duchess or the Bishop, so into the moat you go."
+  expect tab.name_of(css("#hall")) == "The throne stands at notch 1 of 3."
+}
+
+test "two tabs play the same reign" {
+  (first, second) = (open_first_barony(), open_first_barony())
+  pick(first, 1, 1)
+  pick(second, 2, 2)
+  pick(first, 3, 3)
+  expect text_of(first, "#trials-left") == "33 trials left"
+  expect text_of(second, "#trials-left") == "33 trials left"
+}
+
+test "a draft that another tab has changed isn't proclaimed on an old answer" {
+  (first, second) = (open_first_barony(), open_first_barony())
+  draft(first, [(0, 0), (1, 0), (2, 0)])
+  first.click("Proclaim all three")
+  draft(second, [(2, 0), (3, 0)])
+  first.click("Proclaim")
+  expect first.is_visible("Decree") and second.is_visible("Decree")
+}
+
+test "a save that can't be read gives a fresh reign" {
+  tab = open_blank_tab()
+  tab.store(:local, "reign", `{"realm":"empire","trials":[{"tax":99,"festivals":1}]}`)
+  tab.visit("/")
+  pick(tab, 1, 1)
+  expect text_of(tab, "#trials-left") == "35 trials left"
+}
