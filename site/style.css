@@ -50,6 +50,11 @@ h1 {
   color: var(--gold);
 }
 
+.masthead > * { margin: 0 }
+.masthead nav { display: flex; gap: 0.35rem; margin-inline-start: auto }
+
+#court { color: var(--mist); font-size: 1.1rem; font-style: italic }
+
 main {
   display: grid;
   grid-template-columns: minmax(0, 1fr) var(--chart-size) minmax(17.5rem, 1fr);

@@ -7,7 +7,7 @@ import ./draft_view { Draft }
 import ./game
 import ./roster_view { Roster }
 import ./rules/sketch { fit }
-import ./verdict_view { Judgment }
+import ./verdict_view { Judgment, WhatNext }
 
 pub view Desk() {
   <section class="desk" aria-label="Your desk">
@@ -15,7 +15,9 @@ pub view Desk() {
     <Roster/>
     if not game.reign.is_over() {
       <Tools/>
-    } else if ceremony.verdict is none {
+    } else if ceremony.verdict is some(verdict) {
+      <WhatNext is_won={verdict.is_won}/>
+    } else {
       <p class="hush">"Hear ye! The masks come off, and the decrees are read…"</p>
     }
   </section>

@@ -19,6 +19,9 @@ pub var decrees_heard = 0
 
 pub live courtiers = @reign.realm.courtiers()
 
+pub live court_name = "{@reign.realm.title} no. {@reign.number}"
+pub live has_work_to_lose = not @reign.is_over() and not @reign.trials.is_empty()
+
 // Those whom the draft leaves out, as far as the player's own map can tell.
 pub live left_out = @courtiers.filter(courtier => not @sketch.expects_to_please(courtier))
 
@@ -79,5 +82,6 @@ pub fn toggle_decree(decree: Point) {
 pub fn proclaim() -> Bool {
   if not @reign.proclaim(@sketch.draft) { return false }
   succession.save()
+  succession.write_in_annals()
   true
 }

@@ -1,17 +1,52 @@
 // Keeps the reign between visits, and puts one reign in the place of another.
 import storage
+import time
 
 import ./ceremony
 import ./controls
 import ./game
+import ./rules/annals { Annals }
+import ./rules/court { CourtNumber }
+import ./rules/realm { Realm }
 import ./rules/saved { Saved }
+import ./rules/verdict { judge }
+
+// Random courts have short numbers, which also keeps them apart from the daily ones.
+const last_random_number = 99_999
 
 // Every tab shows the same reign, so that none can overwrite another's moves.
 live saved = storage.slot("reign", Saved {}, on.outside_change: resume())
 
+pub live annals = storage.slot("annals", Annals {})
+
 task open_saved { resume() }
 
 pub fn save() { @saved.set(Saved.of(game.reign, game.sketch)) }
+
+pub fn write_in_annals() {
+  verdict = judge(game.reign, game.sketch) else return
+  realm = game.reign.realm
+  @annals.change(it => it.add(realm, verdict.crowns()))
+}
+
+pub fn begin_at_random(realm: Realm) { begin(realm, 1 + Random.below(last_random_number)) }
+
+// Everyone gets the same court on the same date, and its number is that date.
+pub fn begin_todays() {
+  today = time.date(Clock.now() + 1m * Window.utc_offset_minutes())
+  begin(:kingdom, CourtNumber.of(today.year * 10_000 + today.month * 100 + today.day) else return)
+}
+
+// To ask for the court that's already sitting is to carry on with it.
+fn begin(realm: Realm, number: CourtNumber) {
+  if is_sitting(realm, number) { return }
+  enthrone(Saved { realm, number })
+  save()
+}
+
+fn is_sitting(realm: Realm, number: CourtNumber) -> Bool {
+  game.reign.realm == realm and game.reign.number == number
+}
 
 fn resume() { enthrone(@saved.value) }
 

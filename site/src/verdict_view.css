@@ -30,3 +30,5 @@ li :global(svg) { width: 1.5rem; height: 1.5rem; opacity: 0.45 }
 
 .earned { color: var(--cream) }
 .earned :global(svg) { color: var(--gold); fill: currentColor; opacity: 1 }
+
+.what-next { display: grid; gap: 0.45rem }

@@ -2,7 +2,9 @@
 import icons { Icon }
 
 import ./game
+import ./rules/realm { Realm }
 import ./rules/verdict { Verdict }
+import ./succession
 
 pub view Judgment(verdict: Verdict) {
   <div class="verdict" class.lost={not verdict.is_won}>
@@ -20,6 +22,27 @@ pub view Judgment(verdict: Verdict) {
       </Crown>
     </ul>
   </div>
+}
+
+// A winner is offered a larger realm, while there is one.
+pub view WhatNext(is_won: Bool) {
+  live realm = game.reign.realm
+  live promotion = if is_won { @realm.next() } else { none }
+
+  <div class="what-next">
+    if @promotion is some(next) {
+      <button class="primary" on.click={begin(next)}>"On to the {next.name}"</button>
+    }
+    <button class.primary={@promotion is none} on.click={begin(@realm)}>
+      "Another {@realm.name}"
+    </button>
+  </div>
+}
+
+// The button is about to go, so the focus is given to where the game is played.
+fn begin(realm: Realm) {
+  succession.begin_at_random(realm)
+  Window.focus("chart")
 }
 
 view Crown(is_earned: Bool, children: view()) {

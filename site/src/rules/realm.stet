@@ -31,4 +31,6 @@ claim every realm: Realm {
 // A courtier's seat is their position in this list, and is the same in every realm.
 pub fn Realm.courtiers(self) -> List<Courtier> { Courtier.all[..@seats] }
 
+pub fn Realm.next(self) -> Realm? { Realm.all.get(Int(self) + 1) }
+
 pub fn Courtier.seat(self) -> Int { Int(self) }

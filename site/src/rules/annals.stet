@@ -1,0 +1,29 @@
+// The player's record over all their reigns.
+import json { Json }
+
+import ./realm { Realm }
+import ./verdict { Crowns }
+
+pub data Record { reigns: u32 = 0, wins: u32 = 0, best: Crowns = 0 }
+Record is Json
+
+pub data Annals { records: Map<Realm, Record> = Map() }
+Annals is Json
+
+pub fn Annals.record_in(self, realm: Realm) -> Record { @records.get(realm) else Record {} }
+
+pub fn Annals.add(edit self, realm: Realm, crowns: Crowns) {
+  edit record = @records.get_or_insert(realm, Record {})
+  record.reigns += 1
+  if crowns > 0 { record.wins += 1 }
+  record.best = max(record.best, crowns)
+}
+
+test "each realm keeps its own count, and its best result" {
+  var annals = Annals {}
+  annals.add(:duchy, 2)
+  annals.add(:duchy, 0)
+  annals.add(:duchy, 1)
+  expect annals.record_in(:duchy) == Record { reigns: 3, wins: 2, best: 2 }
+  expect annals.record_in(:barony) == Record {}
+}
