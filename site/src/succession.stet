@@ -19,8 +19,6 @@ live saved = storage.slot("reign", Saved {}, on.outside_change: resume())
 
 pub live annals = storage.slot("annals", Annals {})
 
-task open_saved { resume() }
-
 pub fn save() { @saved.set(Saved.of(game.reign, game.sketch)) }
 
 pub fn write_in_annals() {
@@ -38,17 +36,17 @@ pub fn begin_todays() {
 }
 
 // To ask for the court that's already sitting is to carry on with it.
-fn begin(realm: Realm, number: CourtNumber) {
+pub fn begin(realm: Realm, number: CourtNumber) {
   if is_sitting(realm, number) { return }
   enthrone(Saved { realm, number })
   save()
 }
 
-fn is_sitting(realm: Realm, number: CourtNumber) -> Bool {
+pub fn is_sitting(realm: Realm, number: CourtNumber) -> Bool {
   game.reign.realm == realm and game.reign.number == number
 }
 
-fn resume() { enthrone(@saved.value) }
+pub fn resume() { enthrone(@saved.value) }
 
 fn enthrone(saved: Saved) {
   ceremony.stop()

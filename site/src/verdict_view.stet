@@ -4,6 +4,7 @@ import icons { Icon }
 import ./game
 import ./rules/realm { Realm }
 import ./rules/verdict { Verdict }
+import ./sharing
 import ./succession
 
 pub view Judgment(verdict: Verdict) {
@@ -35,6 +36,9 @@ pub view WhatNext(is_won: Bool) {
     }
     <button class.primary={@promotion is none} on.click={begin(@realm)}>
       "Another {@realm.name}"
+    </button>
+    <button class="ghost" on.click={sharing.copy_link()}>
+      <Icon name={icons.link}/>"Share how it went"
     </button>
   </div>
 }

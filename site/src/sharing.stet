@@ -1,0 +1,57 @@
+// Links that give a friend the same court.
+import browser
+import router
+import widgets/dialog
+import widgets/toasts
+
+import ./ceremony
+import ./game
+import ./rules/court { CourtNumber }
+import ./rules/realm { Realm }
+import ./succession
+
+// The text says how the reign went, and nothing about where anyone was.
+pub action copy_link() {
+  skip if running
+
+  page = "{window.location.origin}{window.location.pathname}"
+  link = "{page}?realm={game.reign.realm.name}&court={game.reign.number}"
+  if await Clipboard.write("The Sinking Throne, {game.court_name}{boast()}\n{link}") {
+    toasts.show("Copied a link to this court.", kind: :success)
+  } else {
+    toasts.show("This browser wouldn’t copy it. The link is {link}", kind: :error, duration: 0s)
+  }
+}
+
+fn boast() -> Text {
+  verdict = ceremony.verdict else return ""
+  prize = if verdict.is_won { "👑".repeat(verdict.crowns()) } else { "🐊" }
+  ": {prize} after {game.reign.trials.size.with_noun("trial", "trials")}"
+}
+
+// The link leaves the address once it's read, or a reload would drag the player back to its court.
+pub fn follow_link() {
+  realm_name = router.query("realm") else return
+  number_text = router.query("court") else ""
+  router.replace("./")
+  (some(realm), some(number)) = (
+    Realm.from_name(realm_name),
+    CourtNumber.of(number_text.to_int() else 0),
+  ) else return toasts.show("That link doesn’t name a court.", kind: :error)
+
+  if succession.is_sitting(realm, number) { return }
+  if game.has_work_to_lose {
+    detail = "This abandons the reign that you’re in."
+    question = "Take the throne of {realm.title} no. {number}?"
+    if not await dialog.confirm(
+      question,
+      detail: detail,
+      accept: "Take it",
+      decline: "Keep my reign",
+    ) {
+      return
+    }
+  }
+
+  succession.begin(realm, number)
+}

@@ -1,0 +1,54 @@
+import test_tabs { open_tab }
+
+import ./player { draft, open_first_barony, pick, text_of }
+
+with test_tabs
+
+test "a copied link gives a friend the same court, with none of the moves" {
+  tab = open_tab("/?realm=duchy&court=77")
+  expect tab.address() == "/"
+  pick(tab, 5, 5)
+  tab.click("Share this court")
+  (title, some(link)) = (tab.copied() else "").cut('\n') else panic("no link was copied")
+  expect title == "The Sinking Throne, Duchy no. 77"
+  expect link.starts_with("http") and link.ends_with("/?realm=duchy&court=77")
+
+  friend = open_tab("/?realm=duchy&court=77", browser: "friend")
+  expect text_of(friend, "#trials-left") == "44 trials left"
+  pick(friend, 5, 5)
+  expect text_of(friend, "#news") == text_of(tab, "#news")
+}
+
+test "a finished reign is shared with its crowns" {
+  tab = open_first_barony()
+  pick(tab, 5, 5)
+  draft(tab, [(6, 8), (0, 0), (11, 7)])
+  tab.click("Proclaim all three")
+  tab.click("Proclaim")
+  tab.reload()
+  tab.click("Share how it went")
+  expect (tab.copied() else "").starts_with(
+    "The Sinking Throne, Barony no. 1: 👑👑 after 1 trial\n"
+  )
+}
+
+test "a link asks before it replaces a reign" {
+  tab = open_first_barony()
+  pick(tab, 5, 5)
+  tab.visit("/?realm=barony&court=1")
+  expect text_of(tab, "#trials-left") == "35 trials left"
+
+  tab.visit("/?realm=empire&court=5")
+  tab.click("Keep my reign")
+  expect text_of(tab, "#court, #trials-left") == "Barony no. 1 | 35 trials left"
+
+  tab.visit("/?realm=empire&court=5")
+  tab.click("Take it")
+  expect text_of(tab, "#court, #trials-left") == "Empire no. 5 | 60 trials left"
+}
+
+test "a broken link is reported, and changes nothing" {
+  tab = open_tab(each("/?realm=moon&court=5", "/?realm=duchy&court=0", "/?realm=duchy"))
+  expect tab.is_visible("That link doesn’t name a court.")
+  expect text_of(tab, "#court") == "Barony no. 1"
+}
