@@ -9,13 +9,17 @@ import ./chart_view { Chart }
 import ./desk_view { Desk }
 import ./game
 import ./hall_view { Hall }
+import ./help_view { Help }
+import ./keys
 import ./realms_view { RealmPicker }
 import ./sharing
 import ./succession
 
 const config = site.Config { base: "./" }
 
-var is_picking_realm = false
+type Overlay = help | realms
+
+var overlay: Overlay? = none
 
 task open_palace {
   succession.resume()
@@ -23,14 +27,15 @@ task open_palace {
 }
 
 view Page() {
-  <div class="palace dark">
+  <div class="palace dark" on.keydown={keys.press(event)}>
     <Masthead/>
     <main>
       <Hall/>
       <Chart/>
       <Desk/>
     </main>
-    if @is_picking_realm { <RealmPicker on.close={@is_picking_realm = false}/> }
+    if @overlay == :help { <Help on.close={@overlay = none}/> }
+    if @overlay == :realms { <RealmPicker on.close={@overlay = none}/> }
     <dialog.ConfirmDialog/>
     <toasts.ToastList/>
     <tooltips.Tooltips/>
@@ -50,7 +55,8 @@ view Masthead() {
       >
         <Icon name={icons.link}/>
       </button>
-      <button on.click={@is_picking_realm = true}>"New reign"</button>
+      <button on.click={@overlay = :help}>"How to rule"</button>
+      <button on.click={@overlay = :realms}>"New reign"</button>
     </nav>
   </header>
 }

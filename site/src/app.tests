@@ -1,5 +1,5 @@
-import test_tabs
-import ./player { open_first_barony, text_of }
+import test_tabs { css }
+import ./player { open_first_barony, sit_through_reading, text_of }
 
 with test_tabs
 
@@ -9,4 +9,27 @@ test "the first screen says what to do" {
   expect text_of(tab, "#trials-left") == "36 trials left"
   expect text_of(tab, ".roster b") == "Jester | Duchess | Bishop"
   expect text_of(tab, ".roster .radius") == "radius 4 | radius 3½ | radius 3"
+}
+
+test "the rules open and close, and shortcuts don't reach through them" {
+  tab = open_first_barony()
+  tab.click("How to rule")
+  expect tab.has_text(css("dialog"), "edge included")
+  tab.press("d")
+  tab.click("To the throne")
+  expect tab.count(css("dialog")) == 0 and text_of(tab, "[role=tab][aria-selected=true]") == "Try"
+}
+
+test "a reign can be played by the keyboard alone" {
+  tab = open_first_barony()
+  for key in ["t", "enter", "enter", "2", "up", "enter", "4"] { tab.press(key) }
+  expect text_of(tab, "#trials-left") == "35 trials left"
+  expect text_of(tab, ".whereabouts") == "Not on your map | 30% tax, 7 days | Not on your map"
+  expect text_of(tab, ".chosen b") == "Duchess"
+
+  for key in ["d", "enter", "right", "enter", "right", "up", "up", "up", "enter"] { tab.press(key) }
+  tab.press_in("Proclaim all three", "enter")
+  tab.press_in("Proclaim", "enter")
+  sit_through_reading(tab)
+  expect text_of(tab, "#crowns") == "2 of 3 crowns" and tab.is_focused(css("#verdict"))
 }

@@ -104,3 +104,4 @@
 .desk p { margin: 0 }
 
 .hush { color: var(--gold); font-size: 1.15rem; font-style: italic }
+.goal { color: var(--gold); font-style: italic }

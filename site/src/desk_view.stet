@@ -61,7 +61,11 @@ view Evidence() {
   live circles = controls.shown_sketch.circles()
   live fits = game.reign.trials.map(trial => fit(trial, @circles))
 
-  if not @fits.is_empty() {
+  if @fits.is_empty() {
+    <p class="goal">
+      "Find the circles, then proclaim three decrees that please everyone at least once."
+    </p>
+  } else {
     <ul class="evidence" aria-label="How your map fits the trials">
       <li><i class="exact"></i>"{@fits.count(it => it == :exact)} explained by your map"</li>
       <li><i class="too-few"></i>"{@fits.count(it => it == :too_few)} in too few circles"</li>

@@ -1,0 +1,7 @@
+.help { width: min(38rem, 100vw - 1.5rem); max-width: none; line-height: 1.4 }
+
+h2 { outline: none }
+ol { margin-block: 0.75rem; padding-inline-start: 1.4rem }
+b { color: var(--gold) }
+details { margin-block: 0.75rem }
+footer { display: flex; justify-content: end }

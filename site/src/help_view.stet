@@ -1,0 +1,44 @@
+// The rules, in the player's words.
+import widgets/dialog
+import widgets/shortcuts
+
+import ./keys
+
+pub view Help(on.close) {
+  <dialog.Dialog class="help" aria-label="How to rule" on.close={on.close()}>
+    <h2 tabindex="-1" autofocus>"How to rule"</h2>
+    <p>
+      "Each courtier has a secret ideal of taxes and festivals, and approves of any decree in a circle "
+      "around it, edge included. You know each circle’s size, but not its place. Ideals lie on the "
+      "chart’s dots, never on the outermost ones, and they don’t move."
+    </p>
+    <ol>
+      <li>
+        <b>"Try. "</b>
+        "Pick a point to float a trial decree. Your throne stands one notch high for each courtier who "
+        "approves, but you aren’t told who."
+      </li>
+      <li>
+        <b>"Map. "</b>
+        "Pick a courtier, and place their circle. Drag it by its portrait until no trial is gold (in too "
+        "few circles) or red (in too many). Then test it, with a trial on each side of its edge."
+      </li>
+      <li>
+        <b>"Decree. "</b>
+        "Proclaim three decrees. If any courtier likes none of them, you go in the moat. There are always "
+        "three that will do."
+      </li>
+    </ol>
+    <p>
+      "A win earns a crown. A true map earns a second, and keeping your trials to par earns a third."
+    </p>
+    <details>
+      <summary>"Keyboard"</summary>
+      <p>
+        "On the chart, the arrow keys aim and Enter picks. Delete lifts the circle that you’re placing."
+      </p>
+      <shortcuts.Sheet commands={keys.commands}/>
+    </details>
+    <footer><button class="primary" on.click={on.close()}>"To the throne"</button></footer>
+  </dialog.Dialog>
+}
