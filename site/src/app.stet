@@ -13,6 +13,7 @@ import ./help_view { Help }
 import ./keys
 import ./realms_view { RealmPicker }
 import ./sharing
+import ./sound
 import ./succession
 
 const config = site.Config { base: "./" }
@@ -43,10 +44,20 @@ view Page() {
 }
 
 view Masthead() {
+  live sound_label = if sound.is_on { "Mute" } else { "Unmute" }
+
   <header class="masthead">
     <h1>"The Sinking Throne"</h1>
     <p id="court">{game.court_name}</p>
     <nav aria-label="Game">
+      <button
+        class="ghost icon"
+        aria-label={@sound_label}
+        data-tip={@sound_label}
+        on.click={sound.toggle()}
+      >
+        if sound.is_on { <Icon name={icons.volume_2}/> } else { <Icon name={icons.volume_x}/> }
+      </button>
       <button
         class="ghost icon"
         aria-label="Share this court"

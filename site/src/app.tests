@@ -33,3 +33,11 @@ test "a reign can be played by the keyboard alone" {
   sit_through_reading(tab)
   expect text_of(tab, "#crowns") == "2 of 3 crowns" and tab.is_focused(css("#verdict"))
 }
+
+test "the sound stays off once it's muted" {
+  tab = open_first_barony()
+  tab.click("Mute")
+  tab.reload()
+  tab.click("Unmute")
+  expect tab.is_visible("Mute")
+}

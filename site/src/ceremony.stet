@@ -7,6 +7,7 @@ import ./rules/court { decree_count, numerals }
 import ./rules/realm { Courtier }
 import ./rules/sketch { Sketch, true_ideals }
 import ./rules/verdict { judge }
+import ./sound
 import ./wording { name_all }
 
 const time_per_decree = 2200ms
@@ -51,10 +52,12 @@ action read_out() {
     @decrees_read = i + 1
     approvers = game.courtiers.filter(courtier => approves(courtier, decree))
     game.announce("Decree {numerals[i]} pleases {name_all(approvers)}.")
+    sound.play_height(@height)
     await sleep(time_per_decree)
   }
 
   game.announce(last_words())
+  sound.play_ending(game.reign.is_won())
 }
 
 pub fn stop() {

@@ -4,6 +4,7 @@ import ./rules/realm { Courtier }
 import ./rules/reign { Reign, Trial }
 import ./rules/saved { Saved }
 import ./rules/sketch { Sketch }
+import ./sound
 import ./succession
 
 const invitation = "Pick a point on the chart, and watch your throne."
@@ -41,6 +42,7 @@ pub fn float(decree: Point) {
   if outcome is :floated | :recalled {
     @decrees_heard += 1
     succession.save()
+    sound.play_height(@reign.latest_trial?.height else 0)
   }
 
   @news = match (outcome, @reign.latest_trial) {
