@@ -6,6 +6,7 @@
   <title>The Sinking Throne</title>
   <meta name="description" content="A deduction game. Float trial decrees, and find what each courtier wants from the height of your throne alone.">
   <meta name="theme-color" content="#17142a">
+  <link rel="icon" href="icon.svg" type="image/svg+xml">
   %SCRIPTS%
   %STYLES%
 </head>

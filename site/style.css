@@ -13,21 +13,21 @@
   --gold: #f6c445;
   --cream: #f4e9cf;
   --mist: #b9b0d4;
-  --secondary: #3a3260;
-  --accent: #3a3260;
-  --muted-foreground: var(--mist);
 }
 
-html { background: var(--night) }
+html { background: radial-gradient(90rem 40rem at 50% 0, #2a2248, var(--night) 80%) no-repeat var(--night) }
 
 body {
-  background: radial-gradient(120% 90% at 50% 0, #2a2248, var(--night) 70%) fixed;
+  background: none;
   color: var(--cream);
   font-variant-numeric: lining-nums;
 }
 
 /* The chart is as large as the window allows, and the other columns match its height. */
 .palace {
+  --secondary: #3a3260;
+  --accent: #3a3260;
+  --muted-foreground: var(--mist);
   --chart-size: clamp(24rem, min(100dvh - 9.5rem, 100vw - 39rem), 56rem);
   max-width: calc(var(--chart-size) + 48rem);
   margin-inline: auto;
@@ -50,7 +50,8 @@ h1 {
   color: var(--gold);
 }
 
-.masthead > * { margin: 0 }
+.masthead hgroup { display: flex; flex-wrap: wrap; align-items: baseline; gap: 0 1rem }
+.masthead :is(hgroup, h1, p) { margin: 0 }
 .masthead nav { display: flex; gap: 0.35rem; margin-inline-start: auto }
 
 #court { color: var(--mist); font-size: 1.1rem; font-style: italic }
@@ -96,3 +97,55 @@ canvas { display: block }
 }
 
 #readout { color: var(--mist) }
+
+/* In a middling window, the throne room lies down above the desk. */
+@media (width < 66rem) {
+  .palace { --chart-size: clamp(19rem, min(100dvh - 6rem, 100vw - 22rem), 44rem) }
+
+  main {
+    grid-template-columns: var(--chart-size) minmax(0, 1fr);
+    grid-template-rows: auto 1fr;
+    row-gap: 0;
+  }
+
+  .chart { grid-area: 1 / 1 / 3 / 2 }
+
+  #hall { height: 12rem }
+}
+
+/* If that window is upright, there's room for it above the chart. */
+@media (width < 66rem) and (orientation: portrait) {
+  .chart { grid-area: 2 / 1 }
+  .desk { grid-area: 1 / 2 / 3 / 3 }
+
+  #hall { height: 15rem }
+}
+
+/* On a phone, the throne stays in sight just above the chart. */
+@media (width < 44rem) {
+  .palace { max-width: 34rem; padding-inline: 0.5rem }
+
+  .masthead { min-height: 3.5rem; gap: 0.25rem }
+  .masthead hgroup { display: grid; line-height: 1.15 }
+  .masthead nav { gap: 0.15rem }
+  .masthead nav button { width: 2.4rem; min-width: 0; padding: 0 }
+  .wordy { display: none }
+
+  h1 { font-size: 1.25rem; line-height: 1.15 }
+  #court { font-size: 0.9rem }
+
+  main { display: block }
+
+  #hall { height: 10.5rem }
+
+  #readout, #news {
+    display: grid;
+    align-content: center;
+    min-height: 2.5rem;
+    margin: 0;
+    font-size: 0.9rem;
+    line-height: 1.2;
+  }
+
+  #readout { min-height: 1.8rem; padding-block: 0.35rem }
+}

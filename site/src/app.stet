@@ -47,8 +47,10 @@ view Masthead() {
   live sound_label = if sound.is_on { "Mute" } else { "Unmute" }
 
   <header class="masthead">
-    <h1>"The Sinking Throne"</h1>
-    <p id="court">{game.court_name}</p>
+    <hgroup>
+      <h1>"The Sinking Throne"</h1>
+      <p id="court">{game.court_name}</p>
+    </hgroup>
     <nav aria-label="Game">
       <button
         class="ghost icon"
@@ -66,8 +68,14 @@ view Masthead() {
       >
         <Icon name={icons.link}/>
       </button>
-      <button on.click={@overlay = :help}>"How to rule"</button>
-      <button on.click={@overlay = :realms}>"New reign"</button>
+      <button aria-label="How to rule" on.click={@overlay = :help}>
+        <Icon name={icons.scroll_text}/>
+        <span class="wordy">"How to rule"</span>
+      </button>
+      <button aria-label="New reign" on.click={@overlay = :realms}>
+        <Icon name={icons.crown}/>
+        <span class="wordy">"New reign"</span>
+      </button>
     </nav>
   </header>
 }

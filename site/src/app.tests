@@ -1,5 +1,5 @@
-import test_tabs { css }
-import ./player { open_first_barony, sit_through_reading, text_of }
+import test_tabs { css, open_tab }
+import ./player { open_first_barony, pick, sit_through_reading, text_of }
 
 with test_tabs
 
@@ -40,4 +40,17 @@ test "the sound stays off once it's muted" {
   tab.reload()
   tab.click("Unmute")
   expect tab.is_visible("Mute")
+}
+
+test "the largest court fits any window, with the throne and the chart in sight together" {
+  (width, height) = each((340, 700), (390, 800), (820, 1100), (1280, 800))
+  tab = open_tab("/?realm=empire&court=3")
+  tab.resize(width, height)
+  expect not tab.overflows_horizontally(css("html"))
+  (hall, chart) = (tab.bounding_box(css("#hall")), tab.bounding_box(css("#chart")))
+  expect not hall.overlaps(chart)
+  expect max(hall.y + hall.height, chart.y + chart.height) <= F64(height)
+
+  pick(tab, 12, 12)
+  expect text_of(tab, "#news").starts_with("60% tax, 12 festival days")
 }

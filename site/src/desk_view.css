@@ -105,3 +105,13 @@
 
 .hush { color: var(--gold); font-size: 1.15rem; font-style: italic }
 .goal { color: var(--gold); font-style: italic }
+
+@media (width < 66rem) {
+  .desk { min-height: 0 }
+}
+
+/* On a phone, the tools come first, next to the chart that they work on. */
+@media (width < 44rem) {
+  .desk { gap: 0.6rem; padding: 0.6rem }
+  .desk :global([role="tablist"]) { order: -1 }
+}

@@ -18,14 +18,14 @@ li span { flex: 1 }
 
 li b {
   width: 1.7rem;
-  border: 1px solid var(--gold);
+  border: 2px solid #b83040;
   border-radius: 0.1rem 0.1rem 50% 50%;
-  background: #9c2230;
-  color: white;
+  background: white;
+  color: #9c2230;
   font-size: 0.9rem;
-  line-height: 1.5rem;
+  line-height: 1.35rem;
   text-align: center;
 }
 
 .blank { color: var(--mist) }
-.blank b { border: 1px dashed var(--mist); background: none; color: inherit }
+.blank b { border: 2px dotted var(--mist); background: none; color: inherit }

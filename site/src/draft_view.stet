@@ -63,4 +63,7 @@ fn proclaim_if_sure() {
   }
 
   ceremony.proclaim()
+
+  // On a phone, the button is a long way below the throne.
+  Window.scroll_into_view("hall")
 }

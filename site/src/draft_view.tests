@@ -11,13 +11,13 @@ test "three decrees are drafted at no cost, and a fourth has to wait for room" {
   expect text_of(tab, ".draft span")
     == "20% tax, 6 festival days | 45% tax, 10 festival days | 0% tax, 1 festival day"
   expect text_of(tab, "#trials-left") == "36 trials left"
-  expect color_on_chart(tab, 4.25, 6.0) == "#9c2230"
+  expect color_on_chart(tab, 4.22, 6.0) == "#ffffff"
 
   pick(tab, 4, 6)
   tab.click("Strike out decree II")
   expect text_of(tab, ".draft span")
     == "45% tax, 10 festival days | Not yet chosen | Not yet chosen"
-  expect color_on_chart(tab, 4.25, 6.0) != "#9c2230"
+  expect color_on_chart(tab, 4.22, 6.0) != "#ffffff"
 }
 
 test "the forecast goes by the player's map, and not by the secret" {

@@ -2,6 +2,8 @@
 
 h2 { outline: none }
 ol { margin-block: 0.75rem; padding-inline-start: 1.4rem }
+li + li { margin-top: 0.4rem }
+p { color: inherit }
 b { color: var(--gold) }
 details { margin-block: 0.75rem }
 footer { display: flex; justify-content: end }

@@ -43,3 +43,11 @@ canvas {
 
 .seat > span { display: grid; line-height: 1.15 }
 small { color: var(--mist) }
+
+@media (width < 44rem) {
+  .roster { grid-template-columns: 1fr 1fr; font-size: 0.85rem }
+  .seat { gap: 0.35rem; font-size: inherit }
+  .icon { width: 1.5rem; min-width: 0; padding: 0 }
+  canvas { width: 2.2rem; height: 2.2rem }
+  small { display: block; font-size: 0.75rem }
+}

@@ -31,6 +31,7 @@ pub fn draw_chart(pen: Pen, frame: Frame, scene: ChartScene) {
   draw_parchment(pen, scene.aim)
   draw_circles(pen, scene)
   for point in all_points { at_point(pen, point, () => draw_dot(pen, scene, point)) }
+  if scene.latest is some(point) { ring(pen, x_of(point), y_of(point), 24.0, ink, 1.5) }
   for trial in scene.trials {
     at_point(pen, trial.decree, () => draw_trial(pen, scene, trial))
   }
@@ -39,7 +40,6 @@ pub fn draw_chart(pen: Pen, frame: Frame, scene: ChartScene) {
   for i, decree in scene.sketch.draft { draw_decree(pen, scene, numerals[i], decree) }
 
   for decree in scene.remedy { at_point(pen, decree, () => draw_star(pen)) }
-  if scene.latest is some(point) { ring(pen, x_of(point), y_of(point), 24.0, ink, 1.5) }
   if scene.aim is some(point) { at_point(pen, point, () => draw_sights(pen)) }
 }
 
@@ -91,7 +91,7 @@ fn draw_center(pen: Pen, scene: ChartScene, courtier: Courtier, ideal: Point) {
   mood = scene.moods.get(courtier.seat()) else return
   if scene.has_trial_at(ideal) {
     ring(pen, x, y, 23.0, color_of(courtier), 6.0)
-    placed(pen, x - 20.0, y - 20.0, scale: 0.6, () => draw_token(pen, courtier, mood))
+    placed(pen, x - 18.0, y - 18.0, scale: 0.6, () => draw_token(pen, courtier, mood))
   } else {
     placed(pen, x, y, () => draw_token(pen, courtier, mood))
   }

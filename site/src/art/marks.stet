@@ -61,9 +61,9 @@ pub fn draw_token(pen: Pen, courtier: Courtier, mood: Mood) {
 // A final decree is a shield with its numeral on it.
 pub fn draw_shield(pen: Pen, numeral: Str) {
   shield = "M-18 -17 h36 v18 q0 13 -18 20 q-18 -7 -18 -20 z"
-  shape(pen, shield, crimson)
-  stroke(pen, shield, "#f6c445", 2.0)
-  write(pen, numeral, 0.0, 1.0, 21.0, "#ffffff", style: "bold")
+  shape(pen, shield, "#ffffff")
+  stroke(pen, shield, crimson, 4.0)
+  write(pen, numeral, 0.0, 1.0, 21.0, crimson, style: "bold")
 }
 
 pub fn draw_star(pen: Pen) {
