@@ -54,3 +54,11 @@ test "the largest court fits any window, with the throne and the chart in sight 
   pick(tab, 12, 12)
   expect text_of(tab, "#news").starts_with("60% tax, 12 festival days")
 }
+
+test "random play never breaks the page" {
+  set_time_limit(120s)
+  tab = open_first_barony()
+  tab.set_frame_rate(4)
+  tab.run_random_steps(60)
+  expect tab.count(css("#chart")) == 1
+}

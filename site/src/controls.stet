@@ -14,8 +14,8 @@ pub table Tool | title: Str {
   decree       | "Decree"
 }
 
-// A press that has `strayed` from its first point is no longer a click, even if it comes back.
-type Press { pointer: Int, start: Point, held: Courtier?, has_strayed: Bool = false }
+// A press that has strayed from its first point is no longer a click, even if it comes back.
+type Press { pointer: Int, start: Point, held: Courtier?, is_click: Bool = true }
 
 pub var tool = Tool.trial
 
@@ -26,7 +26,7 @@ pub var chosen = Courtier.jester
 pub var aim: Point? = none
 var press: Press? = none
 
-live dragged = if @press is some(press) and press.has_strayed { press.held } else { none }
+live dragged = if @press is some(press) and not press.is_click { press.held } else { none }
 
 live is_mapping = @tool == :map and not game.reign.is_over()
 
@@ -67,18 +67,24 @@ pub fn press_pointer(event: PointerEvent) {
   @press = Press { pointer: event.id, start, held: token else @placing }
 }
 
+// The second half of a double click would undo the first, or spend a trial that was meant for a
+// button in a dialog that has just closed.
+pub fn ignore_double_click(event: PointerEvent) {
+  if edit @press is some(press) and event.click_count > 1 { press.is_click = false }
+}
+
 pub fn move_pointer(event: PointerEvent) {
   if @press is some(press) and press.pointer != event.id { return }
   point = point_under(event.x, event.y, event.width)
   @aim = point
-  if edit @press is some(press) and point != press.start { press.has_strayed = true }
+  if edit @press is some(press) and point != press.start { press.is_click = false }
 }
 
 pub fn lift_pointer(event: PointerEvent) {
   if @press?.pointer != event.id { return }
   move_pointer(event)
   finished = @press.take() else return
-  if not finished.has_strayed { return click(finished.start) }
+  if finished.is_click { return click(finished.start) }
   if finished.held is some(courtier) { game.place(courtier, @aim) }
 }
 

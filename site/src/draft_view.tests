@@ -1,5 +1,5 @@
 import test_tabs
-import ./player { color_on_chart, open_first_barony, pick, place, text_of }
+import ./player { aim_at, chart, color_on_chart, open_first_barony, pick, place, text_of }
 
 with test_tabs
 
@@ -32,4 +32,12 @@ test "the forecast goes by the player's map, and not by the secret" {
   place(tab, "Bishop", 5, 10)
   tab.click("Decree")
   expect text_of(tab, "#forecast") == "If your map is right, everyone is pleased."
+}
+
+test "a double click drafts a decree, and doesn't strike it out again" {
+  tab = open_first_barony()
+  tab.click("Decree")
+  aim_at(tab, 3, 3)
+  tab.double_click(chart())
+  expect text_of(tab, ".draft span").starts_with("15% tax, 3 festival days |")
 }
