@@ -5,6 +5,7 @@ import ./game
 import ./rules/chart { Point, height_at }
 import ./rules/court { decree_count, numerals }
 import ./rules/realm { Courtier }
+import ./rules/reign { DecreesRead }
 import ./rules/sketch { Sketch, true_ideals }
 import ./rules/verdict { judge }
 import ./sound
@@ -12,7 +13,7 @@ import ./wording { name_all }
 
 const time_per_decree = 2200ms
 
-var decrees_read = decree_count
+var decrees_read: DecreesRead = decree_count
 
 live court = game.reign.revealed_court()
 live heard = if game.reign.is_over() { game.reign.proclaimed[..@decrees_read] } else { [] }
@@ -33,13 +34,8 @@ pub live remedy = if @verdict?.is_won == false and @court is some(court) {
   []
 }
 
-// The decree that the throne stands on, whether it's a trial or a final one.
-pub live latest = @heard.last() else game.reign.latest_trial?.decree
-
-pub live height = match (@court, @heard.last()) {
-  (some(court), some(decree)) => height_at(court.circles, decree)
-  else => game.reign.latest_trial?.height else 0
-}
+pub live standing = game.reign.standing(@decrees_read)
+pub live height = @standing?.height else 0
 
 pub fn proclaim() {
   if game.proclaim() { read_out() }

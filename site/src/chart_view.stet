@@ -12,7 +12,7 @@ import ./rules/realm { Courtier }
 live scene = ChartScene {
   moods: game.courtiers.map(ceremony.mood_of),
   trials: game.reign.trials,
-  latest: ceremony.latest,
+  latest: ceremony.standing?.decree,
   sketch: ceremony.truth else controls.shown_sketch,
   guesses: guesses(),
   remedy: ceremony.remedy,

@@ -1,9 +1,11 @@
 // A reign is one game: a secret court, the trials floated before it, and the final proclamation.
 import ./chart { Circle, Point, covers, height_at, is_within }
 import ./court { Court, CourtNumber, deal, decree_count }
-import ./realm { Realm }
+import ./realm { Courtier, Realm }
 
 pub data Trial { decree: Point, height: Int }
+
+pub type DecreesRead = Int where 1 <= it <= decree_count
 
 // `recalled` is for a decree that was floated before. That costs nothing.
 pub type Floated = floated | recalled | out_of_trials | too_late
@@ -18,6 +20,7 @@ pub type Reign {
   pub readonly proclaimed: List<Point> = [],
 }
   claim @court.circles.size == @realm.seats
+  claim every seat, circle in @court.circles { circle.width == Courtier.all[seat].width }
   claim every trial in @trials { is_truthful(trial, @court.circles) }
   claim if @latest_trial is some(trial) { is_truthful(trial, @court.circles) }
   claim @trials.size <= @realm.trial_limit
@@ -80,6 +83,21 @@ pub fn Reign.proclaim(edit self, decrees: [Point]) -> ignorable Bool {
   if decrees.size != decree_count or @is_over() { return false }
   @proclaimed = decrees
   true
+}
+
+// The decree that the throne stands on, with its height. That's the latest trial until the reign is
+// over, and then the final decree that's being read out.
+pub fn Reign.standing(self, decrees_read: DecreesRead) -> Trial? {
+  claim if result is some(trial) { is_truthful(trial, @court.circles) }
+  claim if @is_over() {
+    result?.decree == @proclaimed[decrees_read - 1]
+  } else {
+    result == @latest_trial
+  }
+
+  if not @is_over() { return @latest_trial }
+  decree = @proclaimed[decrees_read - 1]
+  Trial { decree, height: height_at(@court.circles, decree) }
 }
 
 pub fn Reign.is_won(self) -> Bool {
