@@ -1,5 +1,8 @@
-import test_tabs { css }
+import json
+import test_tabs { css, open_blank_tab, open_tab }
 import ./player { aim_at, chart, color_on_chart, open_first_barony, pick, pixel, text_of }
+import ./rules/chart as grid
+import ./rules/saved { Saved }
 
 with test_tabs
 
@@ -66,4 +69,27 @@ test "the arrow keys aim, and Enter floats a trial" {
   for key in ["up", "up", "up", "down", "right", "right", "left", "enter"] { tab.press(key) }
   expect text_of(tab, "#news") == "35% tax, 8 festival days: the throne stands 2 notches high."
   expect text_of(tab, "#trials-left") == "35 trials left"
+}
+
+test "the last trial can be spent, and no more" {
+  tab = open_blank_tab()
+  tab.store(:local, "reign", json.encode(Saved { trials: grid.all_points[..35] }))
+  tab.visit("/")
+  pick(tab, 8, 10)
+  expect text_of(tab, "#trials-left") == "0 trials left"
+  expect text_of(tab, "[role=tabpanel] p").starts_with("Your trials are spent.")
+  pick(tab, 12, 5)
+  expect text_of(tab, "#news") == "The court will hear no more trials. Choose your three decrees."
+  expect tab.name_of(css("#hall")) == "The throne stands at notch 2 of 3."
+}
+
+// Here the circles are at (4, 9), (10, 11), (10, 7), (6, 6), (9, 8) and (2, 10), with radii of 4,
+// 3.5, 3, 2.5, 4.5 and 2.
+test "a trial before the largest court counts all six circles" {
+  tab = open_tab("/?realm=empire&court=3")
+  for (tax, festivals, height) in [(8, 9, 4), (8, 7, 3), (0, 10, 1), (2, 8, 2), (2, 5, 0)] {
+    pick(tab, tax, festivals)
+    expect text_of(tab, "#readout").ends_with("Height {height}.")
+    expect tab.name_of(css("#hall")) == "The throne stands at notch {height} of 6."
+  }
 }

@@ -42,7 +42,11 @@ pub fn Reign.new(realm: Realm, number: CourtNumber) -> Reign {
 
 pub fn Reign.is_over(self) -> Bool { not @proclaimed.is_empty() }
 
-pub fn Reign.trials_left(self) -> Int { @realm.trial_limit - @trials.size }
+pub fn Reign.trials_left(self) -> Int {
+  claim result >= 0 and @trials.size + result == @realm.trial_limit
+
+  @realm.trial_limit - @trials.size
+}
 
 pub fn Reign.trial_at(self, decree: Point) -> Trial? {
   @trials.first_where(trial => trial.decree == decree)
