@@ -36,7 +36,7 @@ No claim covers what the page draws or how it calls the rules. Page tests play i
 - That a saved reign comes back as it was, and that a link gives the same court.
 - The crowns for the map and for par, the records, the forecast under the draft, and the names of those whom each final decree pleases.
 
-The digits painted on the canvases and the characters were checked by eye. The sounds are played in the tests, but nobody has listened to them.
+The tests tell one painted digit from another, but which digit it is was checked by eye, as were the characters. The sounds are played in the tests, but nobody has listened to them.
 
 ## Choices where the brief is silent
 

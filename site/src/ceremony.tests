@@ -1,7 +1,7 @@
-import test_tabs { css, wait }
+import test_tabs { BrowserTab, css, wait }
 
 import ./player {
-  aim_at, color_on_chart, drag, draft, map_first_barony, open_first_barony, pick, place,
+  aim_at, color_on_chart, drag, draft, hex, map_first_barony, open_first_barony, pick, place,
   sit_through_reading, text_of,
 }
 
@@ -89,4 +89,20 @@ test "the verdict shows the true circles, and what would have won" {
 
   aim_at(tab, 8, 10)
   expect text_of(tab, "#readout") == "40% tax, 10 festival days. It pleases: Duchess, Bishop."
+}
+
+fn is_jester_masked(tab: BrowserTab) -> Bool {
+  portrait = css(".roster li:first-child canvas")
+  scale = tab.bounding_box(portrait).width / 72.0
+  hex(tab.color_at(portrait, 47.0 * scale, 42.0 * scale)) == "#1c1730"
+}
+
+test "a courtier who approves of a trial stays masked until the proclamation" {
+  tab = open_first_barony()
+  pick(tab, 4, 6)
+  expect is_jester_masked(tab)
+  draft(tab, [(4, 6), (0, 0), (1, 0)])
+  tab.click("Proclaim all three")
+  tab.click("Proclaim")
+  expect not is_jester_masked(tab)
 }

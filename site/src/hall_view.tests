@@ -4,9 +4,9 @@ import ./player { hex, open_first_barony, pick }
 
 with test_tabs
 
-// Reads the height from the picture, as a player would: it finds the gold pointer on the throne's
-// arm, and measures how far up it is. In a barony the water is at 86% of the room's height, and the
-// three notches share what's left above it after the throne's own 150 units.
+// Reads the height from the picture, as a player would: it finds where the gold pointer on the
+// throne's arm is level with the lit lamp on the gauge. In a barony the water is at 86% of the
+// room's height, and the three notches share what's left above it after the throne's own 150 units.
 fn notches_drawn(tab: BrowserTab) -> List<Int> {
   wait(1500ms)
   hall = tab.bounding_box(css("#hall"))
@@ -14,7 +14,7 @@ fn notches_drawn(tab: BrowserTab) -> List<Int> {
   waterline = hall.height / scale * 0.86
   [0, 1, 2, 3].filter(notch => {
     y = waterline - 24.0 - F64(notch) * (waterline - 150.0) / 3.0
-    hex(tab.color_at(css("#hall"), 110.0 * scale, y * scale)) == "#f6c445"
+    [110.0, 74.0].all(x => hex(tab.color_at(css("#hall"), x * scale, y * scale)) == "#f6c445")
   })
 }
 
