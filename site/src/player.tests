@@ -15,9 +15,22 @@ pub fn pixel(tab: BrowserTab, tax: F64, festivals: F64) -> (F64, F64) {
   ((104.0 + 50.0 * tax) * scale, (640.0 - 50.0 * festivals) * scale)
 }
 
-pub fn aim_at(tab: BrowserTab, tax: Int, festivals: Int) {
-  (x, y) = pixel(tab, F64(tax), F64(festivals))
+// Moves the pointer to any spot on the chart, on a dot or between them.
+pub fn point_to(tab: BrowserTab, spot: (F64, F64)) {
+  (x, y) = pixel(tab, spot.0, spot.1)
   tab.point_at(chart(), x, y)
+}
+
+// Presses at the first spot, slides through the rest, and lets go.
+pub fn press_along(tab: BrowserTab, spots: [(F64, F64)]) {
+  point_to(tab, spots[0])
+  tab.pointer_down()
+  for spot in spots[1..] { point_to(tab, spot) }
+  tab.pointer_up()
+}
+
+pub fn aim_at(tab: BrowserTab, tax: Int, festivals: Int) {
+  point_to(tab, (F64(tax), F64(festivals)))
 }
 
 pub fn pick(tab: BrowserTab, tax: Int, festivals: Int) {

@@ -1,0 +1,94 @@
+// Pointing at the portraits and shields that are drawn small, beside their dots.
+import test_tabs { BrowserTab, css }
+
+import ./player {
+  chart, draft, open_first_barony, pick, pixel, place, point_to, press_along, text_of,
+}
+
+with test_tabs
+
+// These are on the Duchess's portrait and on a shield at her dot, but nearer to other dots.
+const her_left = (4.42, 5.36)
+const her_top = (4.64, 5.58)
+const shield_right = (5.58, 5.45)
+
+const her_middle = (4.64, 5.36)
+const as_placed = "45% tax, 9 days | 25% tax, 5 days | Not on your map"
+const duchess_moved = "45% tax, 9 days | 10% tax, 2 days | Not on your map"
+
+// This leaves Map in use, and the Jester chosen.
+fn open_with_duchess_on_a_trial() -> BrowserTab {
+  tab = open_first_barony()
+  pick(tab, 5, 5)
+  place(tab, "Duchess", 5, 5)
+  place(tab, "Jester", 9, 9)
+  tab
+}
+
+test "a small portrait drags its own courtier, with any tool" {
+  (tool, start) = (each("Try", "Map", "Decree"), each(her_left, her_top))
+  tab = open_with_duchess_on_a_trial()
+  tab.click(tool)
+  press_along(tab, [start, (2.0, 2.0)])
+  expect text_of(tab, ".whereabouts") == duchess_moved
+  expect text_of(tab, "#trials-left") == "35 trials left"
+}
+
+test "a finger drags a small portrait on a phone" {
+  start = each(her_left, her_top)
+  tab = open_with_duchess_on_a_trial()
+  tab.resize(390, 800)
+  (from, to) = (pixel(tab, start.0, start.1), pixel(tab, 2.0, 2.0))
+  tab.finger_down(chart(), from.0, from.1)
+  tab.finger_move(chart(), to.0, to.1)
+  tab.finger_up()
+  expect text_of(tab, ".whereabouts") == duchess_moved
+  expect text_of(tab, "#trials-left") == "35 trials left"
+}
+
+test "a small portrait is read out and tried as its own dot" {
+  tab = open_with_duchess_on_a_trial()
+  tab.click("Try")
+  point_to(tab, her_left)
+  expect text_of(tab, "#readout").starts_with("25% tax, 5 festival days. Height 1.")
+  press_along(tab, [her_left])
+  expect text_of(tab, "#news").ends_with("You had tried that, so it was free.")
+  expect text_of(tab, "#trials-left") == "35 trials left"
+}
+
+test "a press that trembles on a portrait is a click" {
+  tab = open_with_duchess_on_a_trial()
+  press_along(tab, [her_left, her_middle, her_top])
+  expect text_of(tab, ".chosen b") == "Duchess"
+  expect text_of(tab, ".whereabouts") == as_placed
+}
+
+test "a click on a small shield strikes its decree out" {
+  tab = open_with_duchess_on_a_trial()
+  draft(tab, [(5, 5)])
+  press_along(tab, [shield_right])
+  expect text_of(tab, "#news") == "You strike out the decree of 25% tax, 5 festival days."
+  expect text_of(tab, ".draft span") == "Not yet chosen | Not yet chosen | Not yet chosen"
+}
+
+test "the dot beside a small portrait can still be tried" {
+  tab = open_with_duchess_on_a_trial()
+  tab.click("Try")
+  pick(tab, 4, 5)
+  expect text_of(tab, "#news") == "20% tax, 5 festival days: the throne stands 1 notch high."
+  expect text_of(tab, "#trials-left") == "34 trials left"
+}
+
+test "a drag that ends on another's portrait goes to the nearest dot" {
+  tab = open_with_duchess_on_a_trial()
+  press_along(tab, [(9.0, 9.0), her_left])
+  expect text_of(tab, ".whereabouts") == "20% tax, 5 days | 25% tax, 5 days | Not on your map"
+}
+
+test "a portrait can be dragged by the part that hangs off the field" {
+  tab = open_first_barony()
+  pick(tab, 0, 12)
+  place(tab, "Bishop", 0, 12)
+  press_along(tab, [(-0.58, 12.36), (6.0, 6.0)])
+  expect text_of(tab, ".whereabouts") == "Not on your map | Not on your map | 30% tax, 6 days"
+}
