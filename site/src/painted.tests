@@ -1,0 +1,106 @@
+// The pointer has to agree with the paint. This test knows nothing of where a mark is put or what
+// shape it has. It crowds four dots at random, and tells what's at a spot by its color.
+import json
+import random
+import test_tabs { BrowserTab, open_blank_tab, wait }
+
+import ./art/marks { crimson }
+import ./art/portraits { color_of }
+import ./player { chart, hex, point_to, press_along, text_of }
+import ./rules/chart as grid { Point }
+import ./rules/realm { Courtier }
+import ./rules/saved { Saved }
+import ./rules/sketch { Sketch }
+
+with test_tabs
+
+const shield_white = "#ffffff"
+
+// The rings round a dot have the colors of its marks, and lie within this many steps of it.
+const ring_reach = 0.55
+
+// Every circle that's centered on one of the four dots tints this spot, and no mark reaches it.
+const bare_spot = (6.7, 4.3)
+
+// `dot` is what the spot should mean, and `courtier` is whose portrait shows there.
+type Sample { spot: (F64, F64), dot: Point, courtier: Courtier? = none }
+
+fn crowd_from(seed: Int) -> Saved {
+  var rng = random.new(seed)
+  var dots = grid.all_points.filter(dot => dot.tax is 5..=6 and dot.festivals is 5..=6)
+  rng.shuffle(edit dots)
+  var sketch = Sketch { draft: [dots[rng.below(4)]] }
+  for courtier in Courtier.all[..3] { sketch.place(courtier, dots[rng.below(4)]) }
+  Saved { trials: dots[..2 + rng.below(2)], sketch }
+}
+
+fn nearest(spot: (F64, F64)) -> Point {
+  grid.all_points.min_by(dot => (distance(spot, dot) * 1000.0).to_int_clamped())
+    else panic("the chart has dots")
+}
+
+fn distance(spot: (F64, F64), dot: Point) -> F64 {
+  (spot.0 - F64(dot.tax)).hypot(spot.1 - F64(dot.festivals))
+}
+
+// This leaves out the spots whose color doesn't tell, such as a face, or the rings round a coin.
+fn read_paint(tab: BrowserTab, crowd: Saved, seed: Int) -> List<Sample> {
+  var rng = random.new(seed), samples = List<Sample>()
+  scale = tab.bounding_box(chart()).width / 740.0
+  paper = paint_at(tab, bare_spot, scale)
+  decree = crowd.sketch.draft[0]
+  for _ in 0..800 {
+    spot = (4.3 + 2.4 * rng.float(), 4.4 + 2.4 * rng.float())
+    if distance(spot, nearest(spot)) < 0.15 { continue }
+    if crowd.trials.any(dot => distance(spot, dot) < ring_reach) { continue }
+    color = paint_at(tab, spot, scale)
+    if color == paper { samples.push(Sample { spot, dot: nearest(spot) }) }
+    is_border = color == crimson and distance(spot, decree) > ring_reach
+    if color == shield_white or is_border { samples.push(Sample { spot, dot: decree }) }
+    for courtier, dot in crowd.sketch.ideals {
+      if color == color_of(courtier) { samples.push(Sample { spot, dot, courtier }) }
+    }
+  }
+
+  samples
+}
+
+// Unlike color_on_chart, this doesn't wait for a frame, so it can read hundreds of spots.
+fn paint_at(tab: BrowserTab, spot: (F64, F64), scale: F64) -> Text {
+  hex(tab.color_at(chart(), (104.0 + 50.0 * spot.0) * scale, (640.0 - 50.0 * spot.1) * scale))
+}
+
+test "whatever is painted at a spot is what's read out, clicked and dragged" {
+  set_time_limit(120s)
+  (seed, width) = each((1, 1280), (2, 390), (3, 820), (4, 1920))
+  crowd = crowd_from(seed)
+  tab = open_blank_tab()
+  tab.store(:local, "reign", json.encode(crowd))
+  tab.visit("/")
+  tab.resize(width, 1000)
+  wait(50ms)
+  tab.set_frame_rate(4)
+
+  // Pointing is slow, so the spots that don't mean their nearest dot go first.
+  samples = read_paint(tab, crowd, seed).sorted_by(sample => sample.dot == nearest(sample.spot))
+  expect samples[0].dot != nearest(samples[0].spot)
+  for sample in samples[..16] {
+    point_to(tab, sample.spot)
+    expect text_of(tab, "#readout").starts_with("{sample.dot.describe()}.")
+
+    // A click on any other dot would change the picture.
+    if crowd.trials.has(sample.dot) {
+      press_along(tab, [sample.spot])
+      expect text_of(tab, "#news").starts_with("{sample.dot.describe()}:")
+    }
+
+    courtier = sample.courtier else continue
+    tab.pointer_down()
+    point_to(tab, (2.0, 2.0))
+    expect text_of(tab, ".chosen b") == courtier.title
+    tab.press("escape")
+    tab.pointer_up()
+  }
+
+  expect text_of(tab, "#par").starts_with("{crowd.trials.size} used")
+}
