@@ -15,6 +15,16 @@ It's written in Stet, whose pages are experimental, and it has been tried only i
     stet prove          # proves the claims
     stet release        # writes the site to site/dist
 
+## Pointing at the chart
+
+A portrait or a shield that would hide something on its dot is drawn small, beside it.
+
+- Pointing anywhere on a portrait or a shield means the dot that it belongs to, for the sights, the line under the chart, a click and the start of a drag. Where two overlap, the one on top counts. A portrait's shadow and the rings round a dot aren't part of either.
+- Everywhere else, the nearest dot is meant.
+- A press that never leaves its dot, or what shows of that dot's portrait and shield, is a click on that dot. Once it has left them it's a drag, and follows the nearest dot, whatever it passes over.
+
+So dragging a portrait moves that courtier and nobody else, and a click on a portrait or a shield never acts on another dot. No mark covers the center of another dot, so each can always be picked there.
+
 ## The rules, and what's proved
 
 These are proved for every court and every order of moves, in site/src/rules.
@@ -32,6 +42,7 @@ These are proved for every court and every order of moves, in site/src/rules.
 
 No claim covers what the page draws or how it calls the rules. Page tests play it by pointer, touch and keys, with interrupted gestures, reloads and two tabs. They read back its words and figures, and pixels of the throne, the circles and the markers. These are only tested too:
 
+- The rules for pointing, above. The pointer is compared with the painted pixels on crowded charts, in four windows. Every portrait's and shield's place is tried against every dot's center.
 - That dealing finishes without a panic. It's tried for every courtier around every decree.
 - That a saved reign comes back as it was, and that a link gives the same court.
 - The crowns for the map and for par, the records, the forecast under the draft, and the names of those whom each final decree pleases.
@@ -53,7 +64,7 @@ The tests tell one painted digit from another, but which digit it is was checked
 | In site/src | What's there |
 |-|-|
 | rules/ | The rules and their claims, with no vars or views |
-| art/ | The drawing of the chart and the throne room, on 2D canvases |
+| art/ | The drawing of the chart and the throne room, on 2D canvases. chart_layout places the marks, for both the drawing and the pointer |
 | game, ceremony, succession | The reign in play, its final reading, and saving or replacing it |
 | controls, keys, sharing, sound | Input, links and noises |
 | app, and each `_view` | The markup |

@@ -13,7 +13,7 @@ live scene = ChartScene {
   moods: game.courtiers.map(ceremony.mood_of),
   trials: game.reign.trials,
   latest: ceremony.standing?.decree,
-  sketch: ceremony.truth else controls.shown_sketch,
+  sketch: controls.drawn_sketch,
   guesses: guesses(),
   remedy: ceremony.remedy,
   placing: controls.placing,

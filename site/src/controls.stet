@@ -1,5 +1,7 @@
 // Turns the pointer and the keys into moves on the chart.
-import ./art/parchment { point_under }
+import ./art/chart_layout { lay_out, point_meant }
+import ./art/parchment { spot_at }
+import ./ceremony
 import ./game
 import ./rules/chart { Point }
 import ./rules/realm { Courtier }
@@ -14,19 +16,21 @@ pub table Tool | title: Str {
   decree       | "Decree"
 }
 
-// A press that has strayed from its first point is no longer a click, even if it comes back.
-type Press { pointer: Int, start: Point, held: Courtier?, is_click: Bool = true }
+// A press that has strayed from its first point and that point's marks is a drag, even if it comes
+// back. Until then it stays on that point, as a click or as the second half of a double click.
+type Gesture = click | second_click | drag
+type Press { pointer: Int, start: Point, held: Courtier?, gesture: Gesture = :click }
 
 pub var tool = Tool.trial
 
 // The courtier whose circle the Map tool places.
 pub var chosen = Courtier.jester
 
-// The point under the pointer, or where the arrow keys have gone.
+// The point that the pointer means, or where the arrow keys have gone.
 pub var aim: Point? = none
 var press: Press? = none
 
-live dragged = if @press is some(press) and not press.is_click { press.held } else { none }
+live dragged = if @press is some(press) and press.gesture != :click { press.held } else { none }
 
 live is_mapping = @tool == :map and not game.reign.is_over()
 
@@ -34,6 +38,9 @@ pub live placing = @dragged else if @is_mapping { some(@chosen) } else { none }
 
 // A drag changes only what's shown until it ends, so one that's interrupted leaves no trace.
 pub live shown_sketch = with_drag(game.sketch)
+
+// After the verdict the chart has the true circles, in place of the player's.
+pub live drawn_sketch = ceremony.truth else @shown_sketch
 
 fn with_drag(take sketch: Sketch) -> Sketch {
   if @dragged is some(courtier) { sketch.place(courtier, @aim) }
@@ -56,10 +63,14 @@ pub fn choose(courtier: Courtier) {
   @chosen = courtier
 }
 
+fn point_under(event: PointerEvent) -> Point? {
+  point_meant(lay_out(@drawn_sketch, game.reign.trials), spot_at(event.x, event.y, event.width))
+}
+
 // A token can be dragged with any tool. The Map tool drags the chosen circle from anywhere else.
 pub fn press_pointer(event: PointerEvent) {
   if event.button != 0 or @press is not none { return }
-  @aim = point_under(event.x, event.y, event.width)
+  @aim = point_under(event)
   start = @aim else return
   if game.reign.is_over() { return }
   token = game.sketch.token_at(start)
@@ -70,22 +81,33 @@ pub fn press_pointer(event: PointerEvent) {
 // The second half of a double click would undo the first, or spend a trial that was meant for a
 // button in a dialog that has just closed.
 pub fn ignore_double_click(event: PointerEvent) {
-  if edit @press is some(press) and event.click_count > 1 { press.is_click = false }
+  if edit @press is some(press) and event.click_count > 1 { press.gesture = :second_click }
 }
 
 pub fn move_pointer(event: PointerEvent) {
   if @press is some(press) and press.pointer != event.id { return }
-  point = point_under(event.x, event.y, event.width)
-  @aim = point
-  if edit @press is some(press) and point != press.start { press.is_click = false }
+  point = point_under(event)
+  nearest = spot_at(event.x, event.y, event.width).nearest_point()
+  if edit @press is some(press) {
+    if point != press.start and nearest != press.start { press.gesture = :drag }
+    @aim = if press.gesture == :drag { nearest } else { some(press.start) }
+  } else {
+    @aim = point
+  }
 }
 
 pub fn lift_pointer(event: PointerEvent) {
   if @press?.pointer != event.id { return }
   move_pointer(event)
   finished = @press.take() else return
-  if finished.is_click { return click(finished.start) }
-  if finished.held is some(courtier) { game.place(courtier, @aim) }
+  if finished.gesture == :click {
+    click(finished.start)
+  } else if finished.held is some(courtier) {
+    game.place(courtier, @aim)
+  }
+
+  // The marks may have moved, and the sights have to show what the next click would mean.
+  @aim = point_under(event)
 }
 
 fn click(point: Point) {

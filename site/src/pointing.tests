@@ -2,7 +2,8 @@
 import test_tabs { BrowserTab, css }
 
 import ./player {
-  chart, draft, open_first_barony, pick, pixel, place, point_to, press_along, text_of,
+  chart, color_on_chart, draft, open_first_barony, pick, pixel, place, point_to, press_along,
+  sit_through_reading, text_of,
 }
 
 with test_tabs
@@ -91,4 +92,67 @@ test "a portrait can be dragged by the part that hangs off the field" {
   place(tab, "Bishop", 0, 12)
   press_along(tab, [(-0.58, 12.36), (6.0, 6.0)])
   expect text_of(tab, ".whereabouts") == "Not on your map | Not on your map | 30% tax, 6 days"
+}
+
+test "a click on the part that hangs off the field doesn't lift the circle" {
+  tab = open_first_barony()
+  pick(tab, 0, 12)
+  place(tab, "Bishop", 0, 12)
+  press_along(tab, [(-0.58, 12.36), (-0.36, 12.58)])
+  expect text_of(tab, ".whereabouts").ends_with("| 0% tax, 12 days")
+}
+
+test "a double click on a small portrait moves nobody" {
+  tab = open_with_duchess_on_a_trial()
+  tab.click(each("Try", "Map"))
+  point_to(tab, her_left)
+  tab.double_click(chart())
+  expect text_of(tab, ".whereabouts") == as_placed
+  expect text_of(tab, "#trials-left") == "35 trials left"
+}
+
+test "a press that trembles on and off a portrait is a click on the dot where it began" {
+  tab = open_with_duchess_on_a_trial()
+  tab.click("Try")
+  press_along(tab, [her_left, (5.3, 4.7), her_top])
+  expect text_of(tab, "#news").ends_with("so it was free.")
+
+  // This ends on her portrait, where the dot to her left is still the nearest.
+  press_along(tab, [(4.2, 5.3), her_left])
+  expect text_of(tab, "#news").starts_with("20% tax, 5 festival days:")
+  expect text_of(tab, ".whereabouts") == as_placed
+}
+
+test "a drag that comes back over its own portrait follows the nearest dot" {
+  tab = open_with_duchess_on_a_trial()
+  press_along(tab, [her_left, (3.0, 5.0), (5.0, 5.0), her_top])
+  expect text_of(tab, ".whereabouts").starts_with("45% tax, 9 days | 25% tax, 6 days |")
+}
+
+test "once a shield is struck out, the sights are on what a click would now pick" {
+  tab = open_with_duchess_on_a_trial()
+  draft(tab, [(5, 5)])
+  press_along(tab, [shield_right])
+  expect text_of(tab, "#readout").starts_with("30% tax, 5 festival days.")
+}
+
+test "the sights are drawn on the portrait's own dot" {
+  tab = open_with_duchess_on_a_trial()
+  point_to(tab, her_left)
+  expect color_on_chart(tab, 5.4, 4.5) == "#9c2230"
+  expect color_on_chart(tab, 3.6, 4.5) != "#9c2230"
+}
+
+test "after the verdict, it's the true portraits that are pointed at" {
+  tab = open_with_duchess_on_a_trial()
+  tab.click("Try")
+  pick(tab, 7, 10)
+  draft(tab, [(6, 8), (0, 0), (11, 7)])
+  tab.click("Proclaim all three")
+  tab.click("Proclaim")
+  sit_through_reading(tab)
+  point_to(tab, (6.42, 10.36))
+  expect text_of(tab, "#readout").starts_with("35% tax, 10 festival days.")
+  point_to(tab, her_left)
+  expect text_of(tab, "#readout").starts_with("20% tax, 5 festival days.")
 }

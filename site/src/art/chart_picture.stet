@@ -6,6 +6,7 @@ import ../rules/court { numerals }
 import ../rules/realm { Courtier }
 import ../rules/reign { Trial }
 import ../rules/sketch { Sketch, circle_for, fit, is_possible }
+import ./chart_layout { Mark, lay_out }
 import ./marks { crimson, draw_coin, draw_shield, draw_sights, draw_slices, draw_star, draw_token }
 import ./parchment { clip_to_field, draw_parchment, ink, side, step, x_of, y_of }
 import ./pen { Frame, Pen, begin_picture, disc, placed, ring }
@@ -36,8 +37,7 @@ pub fn draw_chart(pen: Pen, frame: Frame, scene: ChartScene) {
     at_point(pen, trial.decree, () => draw_trial(pen, scene, trial))
   }
 
-  for courtier, ideal in scene.sketch.ideals { draw_center(pen, scene, courtier, ideal) }
-  for i, decree in scene.sketch.draft { draw_decree(pen, scene, numerals[i], decree) }
+  for mark in lay_out(scene.sketch, scene.trials) { draw_mark(pen, scene, mark) }
 
   for decree in scene.remedy { at_point(pen, decree, () => draw_star(pen)) }
   if scene.aim is some(point) { at_point(pen, point, () => draw_sights(pen)) }
@@ -85,25 +85,19 @@ fn draw_trial(pen: Pen, scene: ChartScene, trial: Trial) {
   draw_coin(pen, trial.height, fit(trial, scene.sketch.circles()))
 }
 
-// A token shrinks and steps aside if it would hide a trial's height.
-fn draw_center(pen: Pen, scene: ChartScene, courtier: Courtier, ideal: Point) {
-  (x, y) = (x_of(ideal), y_of(ideal))
-  mood = scene.moods.get(courtier.seat()) else return
-  if scene.has_trial_at(ideal) {
-    ring(pen, x, y, 23.0, color_of(courtier), 6.0)
-    placed(pen, x - 18.0, y - 18.0, scale: 0.6, () => draw_token(pen, courtier, mood))
-  } else {
-    placed(pen, x, y, () => draw_token(pen, courtier, mood))
-  }
-}
-
-// A shield steps aside too, for a trial or a token.
-fn draw_decree(pen: Pen, scene: ChartScene, numeral: Str, decree: Point) {
-  (x, y) = (x_of(decree), y_of(decree))
-  if scene.has_trial_at(decree) or scene.sketch.token_at(decree) is not none {
-    ring(pen, x, y, 23.0, crimson, 4.0)
-    placed(pen, x + 19.0, y - 19.0, scale: 0.8, () => draw_shield(pen, numeral))
-  } else {
-    placed(pen, x, y, () => draw_shield(pen, numeral))
+// A mark that has stepped aside leaves a ring round its point.
+fn draw_mark(pen: Pen, scene: ChartScene, mark: Mark) {
+  (x, y) = (x_of(mark.point), y_of(mark.point))
+  (origin, scale) = mark.placement()
+  match mark.emblem {
+    :token(courtier) => {
+      mood = scene.moods.get(courtier.seat()) else return
+      if mark.is_aside { ring(pen, x, y, 23.0, color_of(courtier), 6.0) }
+      placed(pen, origin.x, origin.y, scale: scale, () => draw_token(pen, courtier, mood))
+    }
+    :shield(position) => {
+      if mark.is_aside { ring(pen, x, y, 23.0, crimson, 4.0) }
+      placed(pen, origin.x, origin.y, scale: scale, () => draw_shield(pen, numerals[position]))
+    }
   }
 }

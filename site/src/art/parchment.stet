@@ -23,10 +23,18 @@ pub fn x_of(point: Point) -> F64 { left + step * F64(point.tax) }
 
 pub fn y_of(point: Point) -> F64 { bottom - step * F64(point.festivals) }
 
-// The point nearest to a place on a canvas that's `width` wide, or none outside the field.
-pub fn point_under(x: F64, y: F64, width: F64) -> Point? {
-  tax = try ((x * side / width - left) / step).round().to_int()
-  festivals = try ((bottom - y * side / width) / step).round().to_int()
+// Any place on the canvas, in the drawing's units.
+pub data Spot { x: F64, y: F64 }
+
+// The spot at a pixel of a canvas that's `width` wide.
+pub fn spot_at(x: F64, y: F64, width: F64) -> Spot {
+  Spot { x: x * side / width, y: y * side / width }
+}
+
+// It's none outside the field.
+pub fn Spot.nearest_point(self) -> Point? {
+  tax = try ((@x - left) / step).round().to_int()
+  festivals = try ((bottom - @y) / step).round().to_int()
   Point { tax: try Step.of(tax), festivals: try Step.of(festivals) }
 }
 
