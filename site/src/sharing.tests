@@ -1,6 +1,7 @@
-import test_tabs { open_tab }
+import test_tabs { css, open_tab }
 
 import ./player { draft, open_first_barony, pick, text_of }
+import ./rules/pinned { pinned_courts }
 
 with test_tabs
 
@@ -51,4 +52,16 @@ test "a broken link is reported, and changes nothing" {
   tab = open_tab(each("/?realm=moon&court=5", "/?realm=duchy&court=0", "/?realm=duchy"))
   expect tab.is_visible("That link doesn’t name a court.")
   expect text_of(tab, "#court") == "Barony no. 1"
+}
+
+// The rules' own tests run as native code, so this one pins the dealer that the browser runs.
+test "an old link gives the court that it always did" {
+  pinned = pinned_courts[each(0..4)]
+  tab = open_tab("/?realm={pinned.realm.name}&court={pinned.number}")
+  draft(tab, [(0, 0), (1, 0), (2, 0)])
+  tab.click("Proclaim all three")
+  tab.click("Proclaim")
+  tab.reload()
+  expect tab.texts(css(".whereabouts"))
+    == pinned.ideals.map(ideal => "Hid at {ideal.describe_briefly()}")
 }

@@ -1,6 +1,6 @@
 import test_tabs { css, open_blank_tab }
 
-import ./player { draft, open_first_barony, pick, place, text_of }
+import ./player { aim_at, draft, open_first_barony, pick, place, text_of }
 
 with test_tabs
 
@@ -55,4 +55,28 @@ test "a save that can't be read gives a fresh reign" {
   tab.visit("/")
   pick(tab, 1, 1)
   expect text_of(tab, "#trials-left") == "35 trials left"
+}
+
+// This is the layout of the first release, which saved/ records. That court's circles are in rules/pinned.tests.
+test "a reign that was saved long ago comes back with its heights, its map and its draft" {
+  tab = open_blank_tab()
+  tab.store(
+    :local,
+    "reign",
+    `{"realm":"duchy","number":77,"trials":[{"tax":3,"festivals":10},{"tax":1,"festivals":4},`
+      + `{"tax":12,"festivals":0}],"latest":{"tax":3,"festivals":10},"sketch":{"ideals":`
+      + `[["duchess",{"tax":6,"festivals":7}]],"draft":[{"tax":2,"festivals":9}]},`
+      + `"is_proclaimed":false}`,
+  )
+  tab.visit("/")
+  expect text_of(tab, "#court, #trials-left") == "Duchy no. 77 | 41 trials left"
+  expect tab.name_of(css("#hall")) == "The throne stands at notch 2 of 4."
+  for (tax, festivals, height) in [(3, 10, 2), (1, 4, 1), (12, 0, 0)] {
+    aim_at(tab, tax, festivals)
+    expect text_of(tab, "#readout").ends_with("Height {height}.")
+  }
+
+  expect text_of(tab, ".whereabouts").starts_with("Not on your map | 30% tax, 7 days | Not on")
+  tab.click("Decree")
+  expect text_of(tab, ".draft span").starts_with("10% tax, 9 festival days | Not yet")
 }

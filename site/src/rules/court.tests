@@ -1,3 +1,7 @@
+import crc
+
+import ./pinned { pinned_checksum, pinned_courts, pinned_numbers }
+
 // This measures with floats, and so shares nothing with the rule that it checks.
 fn is_near(circle: Circle, point: Point) -> Bool {
   F64(point.tax - circle.center.tax).hypot(F64(point.festivals - circle.center.festivals))
@@ -50,4 +54,26 @@ test "the decrees that a court needs are counted" {
   expect decrees_needed(small[..2]) == 1
   expect decrees_needed(small) == 2
   expect decrees_needed(small + [apart]) == 3
+}
+
+test "the pinned courts are dealt as they always were" {
+  for pinned in pinned_courts {
+    expect deal(pinned.realm, pinned.number).circles.map(circle => circle.center) == pinned.ideals
+  }
+}
+
+test "hundreds of courts in each realm are dealt as they always were" {
+  set_time_limit(120s)
+  realm = each(Realm.barony, Realm.duchy, Realm.kingdom, Realm.empire)
+  var listing = ""
+  for number in pinned_numbers() {
+    court = deal(realm, number)
+    for circle in court.circles {
+      listing.add("{circle.center.tax},{circle.center.festivals},{circle.width} ")
+    }
+
+    for decree in court.solution { listing.add("{decree.tax},{decree.festivals} ") }
+  }
+
+  expect crc.crc32(0, listing) == pinned_checksum(realm)
 }
