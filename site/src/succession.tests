@@ -57,7 +57,8 @@ test "a save that can't be read gives a fresh reign" {
   expect text_of(tab, "#trials-left") == "35 trials left"
 }
 
-// This is the layout of the first release, which saved/ records. That court's circles are in rules/pinned.tests.
+// This is the layout of the first release, which saved/ records. That court's circles are in
+// rules/pinned.tests.
 test "a reign that was saved long ago comes back with its heights, its map and its draft" {
   tab = open_blank_tab()
   tab.store(

@@ -4,6 +4,7 @@
 import json { Json }
 
 pub const last_step = 12
+const row_size = last_step + 1
 const percent_per_step = 5
 
 pub type Step = Int where 0 <= it <= last_step
@@ -25,6 +26,18 @@ fn list_points() -> List<Point> {
   }
 
   points
+}
+
+// So whatever holds for `all_points` holds all over the chart.
+pub proof fn is_listed(point: Point) {
+  claim all_points.has(point)
+
+  // The points are listed a row at a time.
+  prove every i in 0..row_size * row_size {
+    all_points[i].tax == i % row_size and all_points[i].festivals == i / row_size
+  }
+
+  prove all_points[point.festivals * row_size + point.tax] == point
 }
 
 pub fn Point.tax_percent(self) -> Int { @tax * percent_per_step }

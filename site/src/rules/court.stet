@@ -1,7 +1,7 @@
 // A court is the secret of a reign: where each courtier's circle lies.
 import random { Rng }
 
-import ./chart { Circle, Point, all_points, covers, is_within, last_step }
+import ./chart { Circle, Point, all_points, covers, is_listed, is_within, last_step }
 import ./realm { Courtier, Realm }
 
 pub const decree_count = 3
@@ -26,6 +26,8 @@ pub type Court { pub readonly circles: List<Circle>, pub readonly solution: List
 pub fn deal(realm: Realm, number: CourtNumber) -> Court {
   claim result.circles.size == realm.seats
   claim every seat, circle in result.circles { circle.width == Courtier.all[seat].width }
+  claim never panics
+  claim terminates
 
   var rng = random.stream(number, realm.seats)
   for _ in 1..deal_attempts {
@@ -50,8 +52,9 @@ fn deal_around_solution(realm: Realm, edit rng: Rng) -> Court {
   Court { circles, solution }
 }
 
+// `below` is promised to give the same numbers in later releases of Stet, and `between` isn't.
 fn random_point(edit rng: Rng) -> Point {
-  Point { tax: rng.between(0, last_step), festivals: rng.between(0, last_step) }
+  Point { tax: rng.below(last_step + 1), festivals: rng.below(last_step + 1) }
 }
 
 fn random_circle_around(decree: Point, courtier: Courtier, edit rng: Rng) -> Circle {
@@ -60,6 +63,15 @@ fn random_circle_around(decree: Point, courtier: Courtier, edit rng: Rng) -> Cir
   width = courtier.width
   centers =
     all_points.filter(center => center.is_inland() and Circle { center, width }.contains(decree))
+
+  // There's always a center to choose, since any circle reaches the rim from one step inside it.
+  spec nearest_inland = Point {
+    tax: decree.tax.clamp(1, last_step - 1),
+    festivals: decree.festivals.clamp(1, last_step - 1),
+  }
+
+  proof is_listed(nearest_inland)
+  prove centers.has(nearest_inland)
   Circle { center: centers[rng.below(centers.size)], width }
 }
 
@@ -87,6 +99,8 @@ fn decrees_needed(circles: [Circle]) -> Int {
 
 // Those who approve of a decree, with a bit for each seat.
 fn faction_at(circles: [Circle], decree: Point) -> Int {
+  require circles.size <= Courtier.all.size
+
   var faction = 0
   for seat, circle in circles {
     if circle.contains(decree) { faction |= 1 << seat }

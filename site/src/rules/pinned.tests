@@ -39,8 +39,8 @@ pub fn pinned_numbers() -> List<CourtNumber> {
 
 // The CRC-32 of those courts' circles and solutions.
 pub table pinned_checksum(realm: Realm) -> u32 {
-  :barony => 3608425024
-  :duchy => 18749882
+  :barony  => 3608425024
+  :duchy   => 18749882
   :kingdom => 1079597633
-  :empire => 50745241
+  :empire  => 50745241
 }

@@ -19,10 +19,13 @@ pub type Reign {
   pub readonly latest_trial: Trial? = none,
   pub readonly proclaimed: List<Point> = [],
 }
+  // The realm and number are all that a save or a link has, so they must settle the court.
+  claim @court == deal(@realm, @number)
   claim @court.circles.size == @realm.seats
   claim every seat, circle in @court.circles { circle.width == Courtier.all[seat].width }
   claim every trial in @trials { is_truthful(trial, @court.circles) }
   claim if @latest_trial is some(trial) { is_truthful(trial, @court.circles) }
+  claim if @latest_trial is some(trial) { @trials.has(trial) } else { @trials.is_empty() }
   claim @trials.size <= @realm.trial_limit
   // Nobody pays twice for the same trial.
   claim every later in 0..@trials.size {
@@ -35,6 +38,7 @@ pub spec fn is_truthful(trial: Trial, circles: [Circle]) -> Bool {
 }
 
 pub fn Reign.new(realm: Realm, number: CourtNumber) -> Reign {
+  claim result.realm == realm and result.number == number and result.court == deal(realm, number)
   claim result.trials.is_empty() and not result.is_over()
 
   Reign { realm, number, court: deal(realm, number) }
