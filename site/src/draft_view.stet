@@ -50,7 +50,7 @@ pub view Draft() {
 fn proclaim_if_sure() {
   if not game.left_out.is_empty() {
     warning = "By your map, nothing here pleases {name_all(game.left_out, conjunction: "or")}. This ends your reign."
-    asked_about = Saved.of(game.reign, game.sketch)
+    asked_about = Saved.of(game.play)
     is_sure = await dialog.confirm(
       "Proclaim anyway?",
       detail: warning,
@@ -59,7 +59,7 @@ fn proclaim_if_sure() {
     )
 
     // Another tab may have changed the game while the question was open.
-    if not is_sure or Saved.of(game.reign, game.sketch) != asked_about { return }
+    if not is_sure or Saved.of(game.play) != asked_about { return }
   }
 
   ceremony.proclaim()

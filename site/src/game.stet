@@ -1,16 +1,16 @@
 // The state of the game that's being played, and the moves that change it.
 import ./rules/chart { Point }
 import ./rules/realm { Courtier }
-import ./rules/reign { Reign, Trial }
+import ./rules/reign { Trial }
 import ./rules/saved { Saved }
-import ./rules/sketch { Sketch }
 import ./sound
 import ./succession
 
 const invitation = "Pick a point on the chart, and watch your throne."
 
-pub var reign = Reign(:barony, 1)
-pub var sketch = Sketch {}
+pub var play = Saved {}.restore()
+pub live reign = @play.reign
+pub live sketch = @play.sketch
 
 // What the herald last said, which a screen reader says too.
 pub var news = invitation
@@ -27,8 +27,7 @@ pub live has_work_to_lose = not @reign.is_over() and not @reign.trials.is_empty(
 pub live left_out = @courtiers.filter(courtier => not @sketch.expects_to_please(courtier))
 
 pub fn restore(saved: Saved) {
-  @reign = saved.restore_reign()
-  @sketch = saved.restore_sketch()
+  @play = saved.restore()
   @news = if @reign.latest_trial is some(trial) { report(trial) } else { invitation }
 }
 
@@ -38,7 +37,7 @@ pub fn announce(words: Str) {
 }
 
 pub fn float(decree: Point) {
-  outcome = @reign.float(decree)
+  outcome = @play.float(decree)
   if outcome is :floated | :recalled {
     @decrees_heard += 1
     succession.save()
@@ -61,16 +60,15 @@ fn report(trial: Trial) -> Text {
   "{trial.decree.describe()}: the throne stands {trial.height.with_noun("notch", "notches")} high."
 }
 
-// The map is part of the verdict, so it can't be touched up afterward.
 pub fn place(courtier: Courtier, ideal: Point?) {
   if @reign.is_over() { return }
-  @sketch.place(courtier, ideal)
+  @play.place(courtier, ideal)
   succession.save()
 }
 
 pub fn toggle_decree(decree: Point) {
   if @reign.is_over() { return }
-  @news = if not @sketch.toggle_decree(decree) {
+  @news = if not @play.toggle_decree(decree) {
     "You have three decrees already. Strike one out first."
   } else if @sketch.draft.has(decree) {
     "You draft a decree of {decree.describe()}."
@@ -82,7 +80,7 @@ pub fn toggle_decree(decree: Point) {
 }
 
 pub fn proclaim() -> Bool {
-  if not @reign.proclaim(@sketch.draft) { return false }
+  if not @play.proclaim() { return false }
   succession.save()
   succession.write_in_annals()
   true

@@ -19,7 +19,7 @@ live saved = storage.slot("reign", Saved {}, on.outside_change: resume())
 
 pub live annals = storage.slot("annals", Annals {})
 
-pub fn save() { @saved.set(Saved.of(game.reign, game.sketch)) }
+pub fn save() { @saved.set(Saved.of(game.play)) }
 
 pub fn write_in_annals() {
   verdict = judge(game.reign, game.sketch) else return

@@ -4,6 +4,7 @@ import json { Json }
 
 import ./chart { Point }
 import ./court { CourtNumber }
+import ./play { Play }
 import ./realm { Realm }
 import ./reign { Reign }
 import ./sketch { Sketch }
@@ -20,19 +21,22 @@ pub data Saved {
 
 Saved is Json
 
-pub fn Saved.of(reign: Reign, sketch: Sketch) -> Saved {
+pub fn Saved.of(play: Play) -> Saved {
+  reign = play.reign
   Saved {
     realm: reign.realm,
     number: reign.number,
     trials: reign.trials.map(trial => trial.decree),
     latest: reign.latest_trial?.decree,
-    sketch,
+    sketch: play.sketch,
     is_proclaimed: reign.is_over(),
   }
 }
 
+pub fn Saved.restore(self) -> Play { Play(@restore_reign(), @restore_sketch()) }
+
 // The moves are played again, under the same rules as the first time.
-pub fn Saved.restore_reign(self) -> Reign {
+fn Saved.restore_reign(self) -> Reign {
   var reign = Reign(@realm, @number)
   for decree in @trials { _ = reign.float(decree) }
   if @latest is some(decree) { _ = reign.float(decree) }
@@ -40,7 +44,7 @@ pub fn Saved.restore_reign(self) -> Reign {
   reign
 }
 
-pub fn Saved.restore_sketch(self) -> Sketch {
+fn Saved.restore_sketch(self) -> Sketch {
   var sketch = @sketch
   sketch.ideals.retain((courtier, _) => courtier.seat() < @realm.seats)
   sketch

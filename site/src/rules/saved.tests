@@ -2,14 +2,13 @@ import ./chart
 import ./samples { at }
 
 test "a reign comes back as it was left" (realm: Realm, trials: List<Point>, draft: List<Point>) {
-  var reign = Reign(realm, 7), sketch = Sketch {}
-  for decree in trials + trials[..trials.size / 2] { _ = reign.float(decree) }
-  for decree in draft { _ = sketch.toggle_decree(decree) }
-  sketch.place(:bishop, trials.first())
-  reign.proclaim(sketch.draft)
+  var play = Play(Reign(realm, 7), Sketch {})
+  for decree in trials + trials[..trials.size / 2] { _ = play.float(decree) }
+  for decree in draft { _ = play.toggle_decree(decree) }
+  play.place(:bishop, trials.first())
+  _ = play.proclaim()
 
-  saved = json.decode<Saved>(json.encode(Saved.of(reign, sketch)))
-  expect saved.restore_reign() == reign and saved.restore_sketch() == sketch
+  expect json.decode<Saved>(json.encode(Saved.of(play))).restore() == play
 }
 
 test "a save that was edited by hand can't break the rules" {
