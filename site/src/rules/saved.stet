@@ -3,7 +3,7 @@
 import json { Json }
 
 import ./chart { Point }
-import ./court { CourtNumber }
+import ./court { CourtNumber, decree_count }
 import ./play { Play }
 import ./realm { Realm }
 import ./reign { Reign }
@@ -33,15 +33,65 @@ pub fn Saved.of(play: Play) -> Saved {
   }
 }
 
-pub fn Saved.restore(self) -> Play { Play(@restore_reign(), @restore_sketch()) }
+// Whatever else a save says, even one that was edited by hand, its court is the one that it names.
+pub fn Saved.restore(self) -> Play {
+  claim result.reign.realm == @realm and result.reign.number == @number
+
+  Play(@restore_reign(), @restore_sketch())
+}
+
+// This covers the court, the trials with their order and heights, the latest one, the proclaimed
+// decrees, the map and the draft.
+pub proof fn comes_back_as_it_was(play: Play) {
+  claim Saved.of(play).restore() == play
+
+  saved = Saved.of(play)
+  prove saved.could_be_played()
+  prove saved.restore_sketch() == play.sketch
+  prove saved.restore_reign().trials == play.reign.trials
+  prove saved.restore_reign() == play.reign
+}
+
+pub proof fn reads_back(saved: Saved) { claim json.decode<Saved>(json.encode(saved)) == saved }
+
+// A save with no moves in it is how a new reign begins.
+pub proof fn begins_clean(realm: Realm, number: CourtNumber) {
+  claim Saved { realm, number }.restore() == Play(Reign(realm, number), Sketch {})
+}
 
 // The moves are played again, under the same rules as the first time.
 fn Saved.restore_reign(self) -> Reign {
+  claim result.realm == @realm and result.number == @number
+  claim result.proclaimed
+    == if @is_proclaimed and @sketch.draft.size == decree_count { @sketch.draft } else { [] }
+  claim if @could_be_played() {
+    result.trials.size == @trials.size
+      and (every i, decree in @trials { result.trials[i].decree == decree })
+      and result.latest_trial?.decree == @latest
+  }
+
   var reign = Reign(@realm, @number)
-  for decree in @trials { _ = reign.float(decree) }
+  for done, decree in @trials {
+    invariant reign.realm == @realm and reign.number == @number and not reign.is_over()
+    invariant if @could_be_played() {
+      reign.trials.size == done and (every i in 0..done { reign.trials[i].decree == @trials[i] })
+    }
+
+    _ = reign.float(decree)
+  }
+
   if @latest is some(decree) { _ = reign.float(decree) }
   if @is_proclaimed { reign.proclaim(@sketch.draft) }
   reign
+}
+
+// The page only writes saves like this, though one that was edited by hand may not be.
+spec fn Saved.could_be_played(self) -> Bool {
+  @trials.size <= @realm.trial_limit
+    and (every later in 0..@trials.size {
+      every earlier in 0..later { @trials[earlier] != @trials[later] }
+    })
+    and if @latest is some(decree) { @trials.has(decree) } else { @trials.is_empty() }
 }
 
 fn Saved.restore_sketch(self) -> Sketch {

@@ -17,3 +17,11 @@ test "a save that was edited by hand can't break the rules" {
   expect saved.restore_reign().trials.size == 36 and not saved.restore_reign().is_over()
   expect saved.restore_sketch() == Sketch {}
 }
+
+// The proofs compare maps without their order, which decides whose portrait is on top.
+test "the portraits come back stacked as they were" (moves: List<(realm.Courtier, Point?)>) {
+  var play = Play(Reign(:empire, 7), Sketch {})
+  for (courtier, ideal) in moves { play.place(courtier, ideal) }
+  restored = json.decode<Saved>(json.encode(Saved.of(play))).restore()
+  expect restored.sketch.ideals.keys() == play.sketch.ideals.keys()
+}
