@@ -37,6 +37,7 @@ pub fn announce(words: Str) {
 }
 
 pub fn float(decree: Point) {
+  if succession.catch_up() == :overtaken { return }
   outcome = @play.float(decree)
   if outcome is :floated | :recalled {
     @decrees_heard += 1
@@ -61,13 +62,13 @@ fn report(trial: Trial) -> Text {
 }
 
 pub fn place(courtier: Courtier, ideal: Point?) {
-  if @reign.is_over() { return }
+  if succession.catch_up() == :overtaken or @reign.is_over() { return }
   @play.place(courtier, ideal)
   succession.save()
 }
 
 pub fn toggle_decree(decree: Point) {
-  if @reign.is_over() { return }
+  if succession.catch_up() == :overtaken or @reign.is_over() { return }
   @news = if not @play.toggle_decree(decree) {
     "You have three decrees already. Strike one out first."
   } else if @sketch.draft.has(decree) {
@@ -80,7 +81,7 @@ pub fn toggle_decree(decree: Point) {
 }
 
 pub fn proclaim() -> Bool {
-  if not @play.proclaim() { return false }
+  if succession.catch_up() == :overtaken or not @play.proclaim() { return false }
   succession.save()
   succession.write_in_annals()
   true

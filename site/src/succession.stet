@@ -14,12 +14,24 @@ import ./rules/verdict { judge }
 // Random courts have short numbers, which also keeps them apart from the daily ones.
 const last_random_number = 99_999
 
+pub type Standing = current | overtaken
+
 // Every tab shows the same reign, so that none can overwrite another's moves.
 live saved = storage.slot("reign", Saved {}, on.outside_change: resume())
 
 pub live annals = storage.slot("annals", Annals {})
 
 pub fn save() { @saved.set(Saved.of(game.play)) }
+
+// A tab that was frozen may not have heard of another's moves, and would save its old reign over
+// them. So each move begins with this, and is dropped if it was made on a reign that's gone.
+pub fn catch_up() -> Standing {
+  heard = copy @saved.value
+  @saved.read_again()
+  if @saved.value == heard { return :current }
+  resume()
+  :overtaken
+}
 
 pub fn write_in_annals() {
   verdict = judge(game.reign, game.sketch) else return
@@ -37,6 +49,7 @@ pub fn begin_todays() {
 
 // To ask for the court that's already sitting is to carry on with it.
 pub fn begin(realm: Realm, number: CourtNumber) {
+  _ = catch_up()
   if is_sitting(realm, number) { return }
   enthrone(Saved { realm, number })
   save()

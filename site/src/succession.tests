@@ -1,6 +1,8 @@
-import test_tabs { css, open_blank_tab }
+import json
+import test_tabs { BrowserTab, css, open_blank_tab }
 
 import ./player { aim_at, draft, open_first_barony, pick, place, text_of }
+import ./rules/samples { at }
 
 with test_tabs
 
@@ -80,4 +82,55 @@ test "a reign that was saved long ago comes back with its heights, its map and i
   expect text_of(tab, ".whereabouts").starts_with("Not on your map | 30% tax, 7 days | Not on")
   tab.click("Decree")
   expect text_of(tab, ".draft span").starts_with("10% tax, 9 festival days | Not yet")
+}
+
+// A tab that's frozen, or in the back/forward cache, doesn't hear what other tabs save.
+fn save_unheard(tab: BrowserTab, saved: Saved) {
+  tab.store(:local, "reign", json.encode(saved), is_heard: false)
+}
+
+test "a tab that missed a new reign catches up, and doesn't bring its old one back" {
+  tab = open_first_barony()
+  tab.click(each("Try", "Map", "Decree"))
+  newer = Saved { realm: :empire, number: 5, trials: [at(1, 1)], latest: at(1, 1) }
+  save_unheard(tab, newer)
+  pick(tab, 6, 6)
+  expect text_of(tab, "#court, #trials-left") == "Empire no. 5 | 59 trials left"
+  expect tab.stored(:local, "reign") == json.encode(newer)
+  pick(tab, 6, 6)
+  expect text_of(tab, "#trials-left") == "58 trials left"
+}
+
+test "a tab that missed the proclamation can't proclaim again" {
+  tab = open_first_barony()
+  draft(tab, [(6, 8), (0, 0), (11, 7)])
+  var lost = Saved { is_proclaimed: true }
+  lost.sketch.draft = [at(0, 0), at(1, 0), at(2, 0)]
+  save_unheard(tab, lost)
+  tab.click("Proclaim all three")
+  tab.click("Proclaim")
+  tab.reload()
+  expect text_of(tab, "#crowns") == "0 of 3 crowns" and tab.stored(:local, "annals") is none
+}
+
+test "a tab that missed the start of today's court carries on with it" {
+  tab = open_first_barony()
+  save_unheard(tab, Saved { realm: :kingdom, number: 20_270_301, trials: [at(1, 1)] })
+  tab.click("New reign")
+  tab.click("Today’s kingdom")
+  expect text_of(tab, "#court, #trials-left") == "Kingdom no. 20270301 | 51 trials left"
+}
+
+test "a reign that can't be saved goes on, and is saved once there's room" {
+  tab = open_first_barony()
+  pick(tab, 1, 1)
+  tab.set_storage_full(true)
+  tab.click("New reign")
+  tab.click("Today’s kingdom")
+  for tax in 0..3 { pick(tab, tax, 0) }
+  expect text_of(tab, "#court, #trials-left") == "Kingdom no. 20270301 | 49 trials left"
+  tab.set_storage_full(false)
+  pick(tab, 3, 0)
+  tab.reload()
+  expect text_of(tab, "#court, #trials-left") == "Kingdom no. 20270301 | 48 trials left"
 }

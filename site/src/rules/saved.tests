@@ -1,4 +1,5 @@
 import ./chart
+import ./realm { Courtier }
 import ./samples { at }
 
 test "a reign comes back as it was left" (realm: Realm, trials: List<Point>, draft: List<Point>) {
@@ -19,7 +20,7 @@ test "a save that was edited by hand can't break the rules" {
 }
 
 // The proofs compare maps without their order, which decides whose portrait is on top.
-test "the portraits come back stacked as they were" (moves: List<(realm.Courtier, Point?)>) {
+test "the portraits come back stacked as they were" (moves: List<(Courtier, Point?)>) {
   var play = Play(Reign(:empire, 7), Sketch {})
   for (courtier, ideal) in moves { play.place(courtier, ideal) }
   restored = json.decode<Saved>(json.encode(Saved.of(play))).restore()
