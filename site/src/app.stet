@@ -12,11 +12,52 @@ import ./hall_view { Hall }
 import ./help_view { Help }
 import ./keys
 import ./realms_view { RealmPicker }
+import ./rules/play
 import ./sharing
 import ./sound
 import ./succession
+import ./verdict_view
 
 const config = site.Config { base: "./" }
+
+// The reign in play is replaced only when the player asks for another, or another tab has. Any
+// reign that the page makes is the saved one, and the save is only written from the reign in play,
+// or by `begin`. The last lines lead from there to the player's buttons, and to the link that they
+// opened.
+claim never uses play.Play.new except [succession.saved_play]
+
+claim never uses Storage.set except [
+  succession.save,
+  succession.save_new,
+  succession.write_in_annals,
+  sound.toggle,
+]
+
+claim never uses succession.save_new except [succession.begin]
+
+claim never uses succession.begin except [
+  succession.begin_at_random,
+  succession.begin_todays,
+  succession.begin_linked,
+]
+
+claim never uses succession.begin_at_random except [RealmPicker, verdict_view.WhatNext]
+claim never uses succession.begin_todays except [RealmPicker]
+claim never uses succession.begin_linked except [sharing.follow_link]
+claim never uses sharing.follow_link except [open_palace]
+
+// No tab saves a move without first looking for another's.
+claim before succession.save() { succession.catch_up() returned :current }
+
+// A link asks before it throws trials away. The dialog of realms has a warning instead.
+claim before succession.begin_linked(_, _) {
+  game.has_work_to_lose() returned false or dialog.confirm returned true
+}
+
+// Asking for the court that's in play never wipes its reign.
+claim before succession.save_new(realm, number) {
+  succession.catch_up called and succession.is_sitting(realm, number) returned false
+}
 
 type Overlay = help | realms
 

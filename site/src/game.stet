@@ -2,13 +2,12 @@
 import ./rules/chart { Point }
 import ./rules/realm { Courtier }
 import ./rules/reign { Trial }
-import ./rules/saved { Saved }
 import ./sound
 import ./succession
 
 const invitation = "Pick a point on the chart, and watch your throne."
 
-pub var play = Saved {}.restore()
+pub var play = succession.saved_play()
 pub live reign = @play.reign
 pub live sketch = @play.sketch
 
@@ -21,13 +20,14 @@ pub var decrees_heard = 0
 pub live courtiers = @reign.realm.courtiers()
 
 pub live court_name = "{@reign.realm.title} no. {@reign.number}"
-pub live has_work_to_lose = not @reign.is_over() and not @reign.trials.is_empty()
 
 // Those whom the draft leaves out, as far as the player's own map can tell.
 pub live left_out = @courtiers.filter(courtier => not @sketch.expects_to_please(courtier))
 
-pub fn restore(saved: Saved) {
-  @play = saved.restore()
+pub fn has_work_to_lose() -> Bool { not @reign.is_over() and not @reign.trials.is_empty() }
+
+pub fn restore() {
+  @play = succession.saved_play()
   @news = if @reign.latest_trial is some(trial) { report(trial) } else { invitation }
 }
 

@@ -7,6 +7,7 @@ import ./controls
 import ./game
 import ./rules/annals { Annals }
 import ./rules/court { CourtNumber }
+import ./rules/play { Play }
 import ./rules/realm { Realm }
 import ./rules/saved { Saved }
 import ./rules/verdict { judge }
@@ -21,7 +22,14 @@ live saved = storage.slot("reign", Saved {}, on.outside_change: resume())
 
 pub live annals = storage.slot("annals", Annals {})
 
+// So no move is left unsaved, and nothing puts another reign in play by some other way.
+tested claim game.play == saved_play()
+
+pub fn saved_play() -> Play { @saved.value.restore() }
+
 pub fn save() { @saved.set(Saved.of(game.play)) }
+
+fn save_new(realm: Realm, number: CourtNumber) { @saved.set(Saved { realm, number }) }
 
 // A tab that was frozen may not have heard of another's moves, and would save its old reign over
 // them. So each move begins with this, and is dropped if it was made on a reign that's gone.
@@ -47,23 +55,24 @@ pub fn begin_todays() {
   begin(:kingdom, CourtNumber.of(today.year * 10_000 + today.month * 100 + today.day) else return)
 }
 
+// This has a name of its own so that app.stet can claim when it's called.
+pub fn begin_linked(realm: Realm, number: CourtNumber) { begin(realm, number) }
+
 // To ask for the court that's already sitting is to carry on with it.
-pub fn begin(realm: Realm, number: CourtNumber) {
+fn begin(realm: Realm, number: CourtNumber) {
   _ = catch_up()
   if is_sitting(realm, number) { return }
-  enthrone(Saved { realm, number })
-  save()
+  save_new(realm, number)
+  resume()
 }
 
 pub fn is_sitting(realm: Realm, number: CourtNumber) -> Bool {
   game.reign.realm == realm and game.reign.number == number
 }
 
-pub fn resume() { enthrone(@saved.value) }
-
-fn enthrone(saved: Saved) {
+pub fn resume() {
   ceremony.stop()
   controls.reset()
-  game.restore(saved)
+  game.restore()
   if game.reign.is_over() { game.announce(ceremony.last_words()) }
 }
