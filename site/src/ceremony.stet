@@ -2,12 +2,12 @@
 // before the reading begins, so this is only for show.
 import ./art/portraits { Mood }
 import ./game
-import ./rules/chart { Point, height_at }
+import ./rules/chart { Point }
 import ./rules/court { decree_count, numerals }
 import ./rules/realm { Courtier }
 import ./rules/reign { DecreesRead }
 import ./rules/sketch { Sketch, true_ideals }
-import ./rules/verdict { judge }
+import ./rules/verdict { judge, remedy_for }
 import ./sound
 import ./wording { name_all }
 
@@ -19,7 +19,7 @@ live court = game.reign.revealed_court()
 live heard = if game.reign.is_over() { game.reign.proclaimed[..@decrees_read] } else { [] }
 
 // The verdict, and the truth that goes with it, wait for the end of the reading.
-pub live verdict = if read_out.running { none } else { judge(game.reign, game.sketch) }
+pub live verdict = if read_out.running { none } else { judge(game.play) }
 
 pub live truth = if @verdict is not none and @court is some(court) {
   some(Sketch { ideals: true_ideals(court), draft: game.sketch.draft })
@@ -27,12 +27,7 @@ pub live truth = if @verdict is not none and @court is some(court) {
   none
 }
 
-// A player who lost is shown what would have won, less any decree that pleases nobody.
-pub live remedy = if @verdict?.is_won == false and @court is some(court) {
-  court.solution.filter(decree => height_at(court.circles, decree) > 0)
-} else {
-  []
-}
+pub live remedy = if @verdict is none { [] } else { remedy_for(game.play) }
 
 pub live standing = game.reign.standing(@decrees_read)
 pub live height = @standing?.height else 0

@@ -42,7 +42,7 @@ pub fn catch_up() -> Standing {
 }
 
 pub fn write_in_annals() {
-  verdict = judge(game.reign, game.sketch) else return
+  verdict = judge(game.play) else return
   realm = game.reign.realm
   @annals.change(it => it.add(realm, verdict.crowns()))
 }

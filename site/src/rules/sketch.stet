@@ -29,7 +29,28 @@ pub fn Sketch.circle_of(self, courtier: Courtier) -> Circle? {
 }
 
 pub fn Sketch.circles(self) -> List<Circle> {
-  @ideals.map((courtier, ideal) => circle_for(courtier, ideal))
+  claim every point: Point {
+    result.count(circle => is_within(circle, point))
+      == Courtier.all.count(courtier => @expects_approval(courtier, point))
+  }
+
+  var circles = List<Circle>()
+  for seat, courtier in Courtier.all {
+    invariant every point: Point {
+      circles.count(circle => is_within(circle, point))
+        == Courtier.all[..seat].count(it => @expects_approval(it, point))
+    }
+
+    if @circle_of(courtier) is some(circle) { circles.push(circle) }
+  }
+
+  circles
+}
+
+// Whether the courtier is on the map, with this point inside their circle.
+pub spec fn Sketch.expects_approval(self, courtier: Courtier, point: Point) -> Bool {
+  @ideals.get(courtier) is some(center)
+    and is_within(Circle { center, width: courtier.width }, point)
 }
 
 // Those whose drawn circles hold this point, in the order of their seats.
