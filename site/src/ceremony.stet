@@ -2,7 +2,6 @@
 // before the reading begins, so this is only for show.
 import ./art/portraits { Mood }
 import ./game
-import ./rules/chart { Point }
 import ./rules/court { decree_count, numerals }
 import ./rules/realm { Courtier }
 import ./rules/reign { DecreesRead }
@@ -17,6 +16,7 @@ var decrees_read: DecreesRead = decree_count
 
 live court = game.reign.revealed_court()
 live heard = if game.reign.is_over() { game.reign.proclaimed[..@decrees_read] } else { [] }
+live pleased = game.reign.pleased_by(@heard)
 
 // The verdict, and the truth that goes with it, wait for the end of the reading.
 pub live verdict = if read_out.running { none } else { judge(game.play) }
@@ -41,7 +41,7 @@ action read_out() {
 
   for i, decree in copy game.reign.proclaimed {
     @decrees_read = i + 1
-    approvers = game.courtiers.filter(courtier => approves(courtier, decree))
+    approvers = game.reign.pleased_by([decree])
     game.announce("Decree {numerals[i]} pleases {name_all(approvers)}.")
     sound.play_height(@height)
     await sleep(time_per_decree)
@@ -57,19 +57,13 @@ pub fn stop() {
 }
 
 pub fn last_words() -> Text {
-  foes = game.courtiers.filter(courtier => not is_pleased(courtier))
+  foes = game.courtiers.filter(courtier => not @pleased.has(courtier))
   if foes.is_empty() { return "The whole court is content. Long may you reign!" }
   "Nothing pleased {name_all(foes, conjunction: "or")}, so into the moat you go."
 }
 
-fn approves(courtier: Courtier, decree: Point) -> Bool {
-  @court is some(court) and court.circles[courtier.seat()].contains(decree)
-}
-
-fn is_pleased(courtier: Courtier) -> Bool { @heard.any(decree => approves(courtier, decree)) }
-
 pub fn mood_of(courtier: Courtier) -> Mood {
   if not game.reign.is_over() { return :masked }
-  if is_pleased(courtier) { return :pleased }
+  if @pleased.has(courtier) { return :pleased }
   if @verdict is none { :waiting } else { :angry }
 }

@@ -22,7 +22,7 @@ pub live courtiers = @reign.realm.courtiers()
 pub live court_name = "{@reign.realm.title} no. {@reign.number}"
 
 // Those whom the draft leaves out, as far as the player's own map can tell.
-pub live left_out = @courtiers.filter(courtier => not @sketch.expects_to_please(courtier))
+pub live left_out = @sketch.left_out(@reign.realm)
 
 pub fn has_work_to_lose() -> Bool { not @reign.is_over() and not @reign.trials.is_empty() }
 

@@ -13,6 +13,14 @@ Annals is Json
 pub fn Annals.record_in(self, realm: Realm) -> Record { @records.get(realm) else Record {} }
 
 pub fn Annals.add(edit self, realm: Realm, crowns: Crowns) {
+  spec before = old @record_in(realm)
+  claim @record_in(realm).reigns == before.reigns + 1
+  claim @record_in(realm).wins == before.wins + (if crowns == 0 { 0 } else { 1 })
+  claim @record_in(realm).best == max(before.best, crowns)
+  claim every other: Realm {
+    other == realm or @record_in(other) == (old self).record_in(other)
+  }
+
   edit record = @records.get_or_insert(realm, Record {})
   record.reigns += 1
   if crowns > 0 { record.wins += 1 }

@@ -124,6 +124,19 @@ pub fn Reign.revealed_court(self) -> Court? {
   if @is_over() { @court } else { none }
 }
 
+// Those who like any of these decrees. Nobody is named until the reign is over.
+pub fn Reign.pleased_by(self, decrees: [Point]) -> List<Courtier> {
+  claim every courtier: Courtier {
+    result.has(courtier)
+      == (@is_over()
+        and @court.circles.get(courtier.seat()) is some(circle)
+        and (any decree in decrees { is_within(circle, decree) }))
+  }
+
+  if not @is_over() { return [] }
+  @realm.courtiers().filter(courtier => @court.circles[courtier.seat()].contains_any(decrees))
+}
+
 // However the trials went, there are still three decrees that win.
 pub proof fn can_always_be_won(reign: Reign) {
   require not reign.is_over()

@@ -32,9 +32,11 @@ test "the court stays secret until three decrees are proclaimed, and that happen
   var reign = first_barony()
   expect not reign.proclaim([at(4, 6), at(9, 10)])
   expect reign.revealed_court() is none and not reign.is_won()
+  expect reign.pleased_by([at(4, 6)]).is_empty()
 
   expect reign.proclaim([at(4, 6), at(7, 10), at(0, 0)])
   expect reign.revealed_court() is not none and not reign.is_won()
+  expect reign.pleased_by([at(4, 6), at(11, 10)]) == [Courtier.jester, Courtier.bishop]
   expect reign.standing(2) == Trial { decree: at(7, 10), height: 1 }
   expect not reign.proclaim([at(4, 6), at(7, 10), at(11, 10)])
   expect reign.float(at(1, 1)) == :too_late

@@ -4,7 +4,7 @@ import json { Json }
 
 import ./chart { Circle, Point, height_at, is_within }
 import ./court { Court, decree_count }
-import ./realm { Courtier }
+import ./realm { Courtier, Realm }
 import ./reign { Trial, is_truthful }
 
 pub type Draft = List<Point> where it.size <= decree_count
@@ -19,6 +19,10 @@ pub fn circle_for(courtier: Courtier, ideal: Point) -> Circle {
 
 // The map that a player would have drawn who knew everything.
 pub fn true_ideals(court: Court) -> Map<Courtier, Point> {
+  claim every courtier: Courtier {
+    result.get(courtier) == court.circles.get(courtier.seat())?.center
+  }
+
   var ideals = Map<Courtier, Point>()
   for seat, circle in court.circles { ideals[Courtier.all[seat]] = circle.center }
   ideals
@@ -55,6 +59,8 @@ pub spec fn Sketch.expects_approval(self, courtier: Courtier, point: Point) -> B
 
 // Those whose drawn circles hold this point, in the order of their seats.
 pub fn Sketch.courtiers_at(self, point: Point) -> List<Courtier> {
+  claim every courtier: Courtier { result.has(courtier) == @expects_approval(courtier, point) }
+
   Courtier.all.filter(courtier => @circle_of(courtier) is some(circle) and circle.contains(point))
 }
 
@@ -81,8 +87,19 @@ pub fn Sketch.toggle_decree(edit self, decree: Point) -> Bool {
   true
 }
 
+// Those at court whom the draft leaves out, as far as the map can tell.
+pub fn Sketch.left_out(self, realm: Realm) -> List<Courtier> {
+  claim every courtier: Courtier {
+    result.has(courtier)
+      == (courtier.seat() < realm.seats
+        and not (any decree in @draft { @expects_approval(courtier, decree) }))
+  }
+
+  realm.courtiers().filter(courtier => not @expects_to_please(courtier))
+}
+
 // Whether the draft pleases this courtier, supposing that the map is right.
-pub fn Sketch.expects_to_please(self, courtier: Courtier) -> Bool {
+fn Sketch.expects_to_please(self, courtier: Courtier) -> Bool {
   @circle_of(courtier) is some(circle) and circle.contains_any(@draft)
 }
 

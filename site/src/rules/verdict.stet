@@ -63,6 +63,16 @@ pub proof fn finding_everyone_is_enough(play: Play) {
   }
 }
 
+// With a true map, the warning before a proclamation comes exactly when it would lose.
+pub proof fn true_map_foretells(play: Play) {
+  claim if play.reign.revealed_court() is some(court)
+      and (every seat, circle in court.circles {
+        play.sketch.ideals.get(Courtier.all[seat]) == circle.center
+      }) {
+    play.sketch.left_out(play.reign.realm).is_empty() == play.reign.is_won()
+  }
+}
+
 // This goes through the first `seats` seats, of which the last few may be empty.
 proof fn counts_agree(sketch: Sketch, truth: [Circle], point: Point, seats: Int) {
   require 0 <= seats <= Courtier.all.size
