@@ -6,14 +6,11 @@ import ./ceremony
 import ./controls
 import ./game
 import ./rules/annals { Annals }
-import ./rules/court { CourtNumber }
+import ./rules/court { CourtNumber, last_random_number, number_other_than }
 import ./rules/play { Play }
 import ./rules/realm { Realm }
 import ./rules/saved { Saved }
 import ./rules/verdict { judge }
-
-// Random courts have short numbers, which also keeps them apart from the daily ones.
-const last_random_number = 99_999
 
 pub type Standing = current | overtaken
 
@@ -47,7 +44,9 @@ pub fn write_in_annals() {
   @annals.change(it => it.add(realm, verdict.crowns()))
 }
 
-pub fn begin_at_random(realm: Realm) { begin(realm, 1 + Random.below(last_random_number)) }
+pub fn begin_at_random(realm: Realm) {
+  begin(realm, number_other_than(game.reign.number, Random.below(last_random_number - 1)))
+}
 
 // Everyone gets the same court on the same date, and its number is that date.
 pub fn begin_todays() {
