@@ -12,7 +12,9 @@ import ./hall_view { Hall }
 import ./help_view { Help }
 import ./keys
 import ./realms_view { RealmPicker }
+import ./rules/court
 import ./rules/play
+import ./rules/reign
 import ./sharing
 import ./sound
 import ./succession
@@ -58,6 +60,12 @@ claim before succession.begin_linked(_, _) {
 claim before succession.save_new(realm, number) {
   succession.catch_up called and succession.is_sitting(realm, number) returned false
 }
+
+// Nothing can peek at the court by dealing it again, or by making a move on a copy of the reign.
+claim never uses court.deal except [reign.Reign.new]
+claim never uses reign.Reign.new except [succession.saved_play]
+claim never uses reign.Reign.float except [succession.saved_play, game.float]
+claim never uses reign.Reign.proclaim except [succession.saved_play, game.proclaim]
 
 type Overlay = help | realms
 
