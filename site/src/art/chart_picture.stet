@@ -9,7 +9,7 @@ import ../rules/sketch { Sketch, circle_for, fit, is_possible }
 import ./chart_layout { Mark, lay_out }
 import ./marks { crimson, draw_coin, draw_shield, draw_sights, draw_slices, draw_star, draw_token }
 import ./parchment { clip_to_field, draw_parchment, ink, side, step, x_of, y_of }
-import ./pen { Frame, Pen, begin_picture, disc, placed, ring }
+import ./pen { Frame, Pen, begin_picture, disc, placed, ring, write_number }
 import ./portraits { Mood, color_of }
 
 pub data ChartScene {
@@ -81,6 +81,9 @@ fn draw_dot(pen: Pen, scene: ChartScene, point: Point) {
 }
 
 fn draw_trial(pen: Pen, scene: ChartScene, trial: Trial) {
+  claim before write_number(_, number, _, _, _, _) { number == trial.height }
+  claim write_number.calls.size == 1
+
   draw_slices(pen, scene.sketch.courtiers_at(trial.decree), 20.0)
   draw_coin(pen, trial.height, fit(trial, scene.sketch.circles()))
 }

@@ -88,6 +88,9 @@ fn draw_balcony(pen: Pen, courtier: Courtier, mood: Mood, clock: F64) {
 }
 
 fn draw_gauge(pen: Pen, layout: Layout, height: Int) {
+  claim before write_number(_, number, _, y, _, _) { identical(y, layout.gauge_y(F64(number))) }
+  claim write_number(number: height) called
+
   stroke(pen, "M{gauge_x} {layout.gauge_y(F64(layout.seats))} V{layout.height}", dark_gold, 3.0)
   radius = min(13.0, layout.notch / 2.0)
   for notch in 0..=layout.seats {

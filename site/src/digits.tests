@@ -1,0 +1,133 @@
+// Reads the painted digits as a player would, by their shapes.
+import json
+import test_tabs { BrowserTab, TestColor, css, open_blank_tab, wait }
+
+import ./player { chart, pick, pixel }
+import ./rules/chart as grid { Point }
+import ./rules/realm { Courtier }
+import ./rules/samples { at }
+import ./rules/saved { Saved }
+
+with test_tabs
+
+// Each is a digit in a bold face, stretched over five columns and seven rows. Some faces stand the
+// 1 on a base, and some don't.
+const shapes: List<(Int, Text)> = [
+  (0, ".###. ##.## ##.## ##.## ##.## ##.## .###."),
+  (1, "####. ####. ..##. ..##. ..##. ..##. #####"),
+  (1, "...## ##### ...## ...## ...## ...## ...##"),
+  (2, "####. #..## ...## ..##. .##.. ##... #####"),
+  (3, "####. ...## ...## .###. ...## ...## ####."),
+  (4, "..##. ..##. .#.#. #..#. ##### ...#. ...#."),
+  (5, "##### ##... ####. ...## ...## ...## ####."),
+  (6, ".#### ##... ####. ##.## ##.## ##.## .###."),
+  (7, "##### ...## ...## ..##. ..##. .##.. .##.."),
+  (8, ".###. ##.## ##.## .###. ##.## ##.## .###."),
+  (9, ".###. ##.## ##.## ##.## .#### ...## ####."),
+]
+
+const samples_across = 16
+
+// The digit is centered on `middle` at a font size of about `size`, both in the page's pixels.
+fn read_digit(tab: BrowserTab, canvas: Str, middle: (F64, F64), size: F64) -> Int {
+  gap = size * 0.86 / F64(samples_across - 1)
+  (left, top) = (middle.0 - size * 0.43, middle.1 - size * 0.43)
+  ground = tab.color_at(canvas, left, top)
+  var inked = List<(Int, Int)>()
+  for row in 0..samples_across {
+    for column in 0..samples_across {
+      color = tab.color_at(canvas, left + gap * F64(column), top + gap * F64(row))
+      if contrast(color, ground) > 200 { inked.push((column, row)) }
+    }
+  }
+
+  closest = shapes.min_by(shape => mismatch(inked, shape.1)) else panic("there are shapes")
+  closest.0
+}
+
+fn contrast(first: TestColor, second: TestColor) -> Int {
+  (first.r - second.r).abs() + (first.g - second.g).abs() + (first.b - second.b).abs()
+}
+
+// How many samples disagree with the shape, once that's stretched over the ink.
+fn mismatch(inked: [(Int, Int)], shape: Str) -> Int {
+  (left, width) = extent(inked.map(sample => sample.0))
+  (top, height) = extent(inked.map(sample => sample.1))
+  rows = shape.words().list()
+  var count = 0
+  for y in 0..height {
+    for x in 0..width {
+      cell = rows[(2 * y + 1) * 7 / (2 * height)][(2 * x + 1) * 5 / (2 * width)]
+      if (cell == '#') != inked.has((left + x, top + y)) { count += 1 }
+    }
+  }
+
+  count
+}
+
+fn extent(places: [Int]) -> (Int, Int) {
+  (some(first), some(last)) = (places.min(), places.max()) else panic("nothing is painted there")
+  (first, last - first + 1)
+}
+
+// In this empire the circles are at (4, 9), (10, 11), (10, 7), (6, 6), (9, 8) and (2, 10), with
+// radii of 4, 3.5, 3, 2.5, 4.5 and 2. These points have heights of 0 to 4, and no court that needs
+// three decrees has a higher one.
+const by_height: List<Point> = [at(2, 5), at(0, 10), at(2, 8), at(8, 7), at(8, 9)]
+
+fn open_empire(saved: Saved) -> BrowserTab {
+  tab = open_blank_tab()
+  tab.store(:local, "reign", json.encode(Saved { ..saved, realm: :empire, number: 3 }))
+  tab.set_reduced_motion(true)
+  tab.visit("/")
+  tab.resize(1280, 900, pixel_ratio: 2.0)
+  tab
+}
+
+fn read_coin(tab: BrowserTab, point: Point) -> Int {
+  wait(50ms)
+  scale = tab.bounding_box(chart()).width / 740.0
+  read_digit(tab, chart(), pixel(tab, F64(point.tax), F64(point.festivals)), 21.0 * scale)
+}
+
+// These are an empty map, the true one and a crowded one, so coins come in each of their looks.
+// Each has the number of trials that it explains, has in too few circles and has in too many.
+const maps: List<(List<Point>, Text)> = [
+  ([], "1 4 0"),
+  ([at(4, 9), at(10, 11), at(10, 7), at(6, 6), at(9, 8), at(2, 10)], "5 0 0"),
+  ([at(5, 7), at(5, 8), at(9, 8), at(7, 8), at(4, 9), at(1, 9)], "0 0 5"),
+]
+
+test "each coin has its trial's height on it, whatever the map makes of it" {
+  set_time_limit(120s)
+  (ideals, fits) = maps[each(0..3)]
+  var saved = Saved { trials: by_height }
+  for seat, ideal in ideals { saved.sketch.place(Courtier.all[seat], ideal) }
+  tab = open_empire(saved)
+  expect tab.texts(css(".evidence li")).map(line => line.cut(' ').0).join(" ") == fits
+  for height, point in by_height { expect read_coin(tab, point) == height }
+}
+
+// The gauge is 70 units left of the room's middle, and its lamps are spaced as in hall_view.tests.
+// The lit one is larger, and 3 units farther out.
+fn read_lamp(tab: BrowserTab, notch: Int, is_lit: Bool) -> Int {
+  wait(50ms)
+  hall = tab.bounding_box(css("#hall"))
+  scale = hall.width / 320.0
+  waterline = hall.height / scale * 0.86
+  y = waterline - 24.0 - F64(notch) * (waterline - 150.0) / 6.0
+  (x, size) = if is_lit { (87.0, 23.0) } else { (90.0, 15.6) }
+  read_digit(tab, css("#hall"), (x * scale, y * scale), size * scale)
+}
+
+test "each lamp on the gauge has its notch on it, and the lit one has the throne's height" {
+  set_time_limit(120s)
+  tab = open_empire(Saved {})
+  for notch in 1..=6 { expect read_lamp(tab, notch, false) == notch }
+  for height, point in by_height {
+    pick(tab, point.tax, point.festivals)
+    expect read_lamp(tab, height, true) == height
+  }
+
+  expect read_lamp(tab, 0, false) == 0
+}
