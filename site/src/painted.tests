@@ -1,14 +1,16 @@
-// The pointer has to agree with the paint. This test knows nothing of where a mark is put or what
-// shape it has. It crowds four dots at random, and tells what's at a spot by its color.
+// The pointer has to agree with the paint. The first test knows nothing of where a mark is put or
+// what shape it has. It crowds four dots at random, and tells what's at a spot by its color.
 import json
+import math { tau }
 import random
 import test_tabs { BrowserTab, open_blank_tab, wait }
 
-import ./art/marks { crimson }
+import ./art/marks { crimson, is_on_shield }
 import ./art/portraits { color_of }
 import ./player { chart, hex, point_to, press_along, text_of }
 import ./rules/chart as grid { Point }
 import ./rules/realm { Courtier }
+import ./rules/samples { at }
 import ./rules/saved { Saved }
 import ./rules/sketch { Sketch }
 
@@ -103,4 +105,24 @@ test "whatever is painted at a spot is what's read out, clicked and dragged" {
   }
 
   expect text_of(tab, "#par").starts_with("{crowd.trials.size} used")
+}
+
+// Along each ray from a shield's middle, the paint has to end where the pointer's reach does.
+test "a shield is picked right up to its painted edge, all the way round" {
+  tab = open_blank_tab()
+  tab.store(:local, "reign", json.encode(Saved { sketch: Sketch { draft: [at(5, 5)] } }))
+  tab.visit("/")
+  tab.resize(1280, 900, pixel_ratio: 3.0)
+  wait(50ms)
+  scale = tab.bounding_box(chart()).width / 740.0
+  for ray in 0..72 {
+    (right, down) = ((tau * F64(ray) / 72.0).cos(), (tau * F64(ray) / 72.0).sin())
+    var reach = 0.0
+    while is_on_shield(right * reach, down * reach) { reach += 0.05 }
+    is_painted = [reach - 0.8, reach + 0.8].map(length => {
+      paint_at(tab, (5.0 + right * length / 50.0, 5.0 - down * length / 50.0), scale) == crimson
+    })
+
+    expect is_painted == [true, false]
+  }
 }

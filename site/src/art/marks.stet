@@ -4,7 +4,8 @@ import math { pi, tau }
 
 import ../rules/realm { Courtier }
 import ../rules/sketch { Fit }
-import ./parchment { ink, paper }
+import ./outline { Outline, is_on_polygon }
+import ./parchment { Spot, ink, paper }
 import ./pen { Pen, disc, placed, ring, shape, stroke, write, write_number }
 import ./portraits { Mood, color_of, draw_portrait }
 
@@ -12,7 +13,20 @@ pub const crimson = "#9c2230"
 
 const token_radius = 26.0
 const shield_border = 4.0
-const taper_rows = 40
+
+// A box, and then two curves that taper to a tip.
+const shield = Outline {
+  start: Spot { x: -18.0, y: -17.0 },
+  sides: [
+    :line(Spot { x: 18.0, y: -17.0 }),
+    :line(Spot { x: 18.0, y: 1.0 }),
+    :curve(Spot { x: 18.0, y: 14.0 }, Spot { x: 0.0, y: 21.0 }),
+    :curve(Spot { x: -18.0, y: 14.0 }, Spot { x: -18.0, y: 1.0 }),
+  ],
+}
+
+const shield_path = shield.path()
+const shield_corners = shield.corners()
 
 // A point has a slice of color for each circle that it's in, which settles a close call at an edge.
 pub fn draw_slices(pen: Pen, courtiers: [Courtier], radius: F64) {
@@ -66,27 +80,14 @@ pub fn is_on_token(x: F64, y: F64) -> Bool { x.hypot(y) <= token_radius }
 
 // A final decree is a shield with its numeral on it.
 pub fn draw_shield(pen: Pen, numeral: Str) {
-  shield = "M-18 -17 h36 v18 q0 13 -18 20 q-18 -7 -18 -20 z"
-  shape(pen, shield, "#ffffff")
-  stroke(pen, shield, crimson, shield_border)
+  shape(pen, shield_path, "#ffffff")
+  stroke(pen, shield_path, crimson, shield_border)
   write(pen, numeral, 0.0, 1.0, 21.0, crimson, style: "bold")
 }
 
-// This follows the path above, which is a box and then two curves that taper to a tip. The taper is
-// taken in thin rows, and half of the border lies outside the path.
+// Half of the border lies outside the outline.
 pub fn is_on_shield(x: F64, y: F64) -> Bool {
-  if is_by_box(x, y, 18.0, -17.0, 1.0) { return true }
-  for row in 1..=taper_rows {
-    along = F64(row) / F64(taper_rows)
-    level = 1.0 + 26.0 * along - 6.0 * along * along
-    if is_by_box(x, y, 18.0 * (1.0 - along * along), level, level) { return true }
-  }
-
-  false
-}
-
-fn is_by_box(x: F64, y: F64, half_width: F64, top: F64, bottom: F64) -> Bool {
-  max(0.0, x.abs() - half_width).hypot(y - y.clamp(top, bottom)) <= shield_border / 2.0
+  is_on_polygon(shield_corners, Spot { x, y }, shield_border / 2.0)
 }
 
 pub fn draw_star(pen: Pen) {
