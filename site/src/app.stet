@@ -61,6 +61,9 @@ claim before succession.save_new(realm, number) {
   succession.catch_up called and succession.is_sitting(realm, number) returned false
 }
 
+// A reign goes in the records as it's proclaimed, and not again when it's reloaded.
+claim before succession.write_in_annals() { play.Play.proclaim returned true }
+
 // Nothing can peek at the court by dealing it again, or by making a move on a copy of the reign.
 claim never uses court.deal except [reign.Reign.new]
 claim never uses reign.Reign.new except [succession.saved_play]

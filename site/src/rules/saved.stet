@@ -36,6 +36,7 @@ pub fn Saved.of(play: Play) -> Saved {
 // Whatever else a save says, even one that was edited by hand, its court is the one that it names.
 pub fn Saved.restore(self) -> Play {
   claim result.reign.realm == @realm and result.reign.number == @number
+  claim never panics
 
   Play(@restore_reign(), @restore_sketch())
 }
