@@ -43,15 +43,7 @@ pub fn Saved.restore(self) -> Play {
 
 // This covers the court, the trials with their order and heights, the latest one, the proclaimed
 // decrees, the map and the draft.
-pub proof fn comes_back_as_it_was(play: Play) {
-  claim Saved.of(play).restore() == play
-
-  saved = Saved.of(play)
-  prove saved.could_be_played()
-  prove saved.restore_sketch() == play.sketch
-  prove saved.restore_reign().trials == play.reign.trials
-  prove saved.restore_reign() == play.reign
-}
+pub proof fn comes_back_as_it_was(play: Play) { claim Saved.of(play).restore() == play }
 
 pub proof fn reads_back(saved: Saved) { claim json.decode<Saved>(json.encode(saved)) == saved }
 
@@ -73,7 +65,6 @@ fn Saved.restore_reign(self) -> Reign {
 
   var reign = Reign(@realm, @number)
   for done, decree in @trials {
-    invariant reign.realm == @realm and reign.number == @number and not reign.is_over()
     invariant if @could_be_played() {
       reign.trials.size == done and (every i in 0..done { reign.trials[i].decree == @trials[i] })
     }
