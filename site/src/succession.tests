@@ -123,7 +123,8 @@ test "a tab that missed the start of today's court carries on with it" {
 
 test "a reign that can't be saved goes on, and is saved once there's room" {
   tab = open_first_barony()
-  pick(tab, 1, 1)
+  has_saved_before = each(true, false)
+  if has_saved_before { pick(tab, 1, 1) }
   tab.set_storage_full(true)
   tab.click("New reign")
   tab.click("Today’s kingdom")
