@@ -30,24 +30,50 @@ So dragging a portrait moves that courtier and nobody else, and a click on a por
 These are proved for every court and every order of moves, in site/src/rules.
 
 - **The height of a decree is exactly the number of circles that contain it, with edges inside.** That holds for every trial on record, and for each final decree as it's read out.
-- **Courtiers never move during a reign.** Neither a trial nor the proclamation changes the court.
-- **A court is dealt only if three decrees on the chart cover all of its members.** So any unfinished reign can still be won.
+- **Courtiers never move during a reign.** Its court is always the one that's dealt for its realm and number, and no move changes those.
+- **A court is dealt only if three decrees on the chart cover all of its members.** So any unfinished reign can still be won. Dealing always ends, and never panics.
+- **A saved reign comes back as it was,** through its JSON too, with the same court, trials, heights, latest trial, map and decrees. A save that was edited by hand still gives a reign that keeps these rules, if it can be read at all.
 - Each courtier's circle has the size that's listed for them, and its center is never on the chart's rim.
 - A new point is accepted as a trial exactly when the reign is unfinished and has trials left. A point that was tried before costs nothing.
-- A reign is won, and earns a crown, exactly when its three decrees please everyone. It can be proclaimed only once, and it doesn't hand over its court until then.
+- Placing a courtier moves nobody else, and only those at court can be on the map. Once the draft is proclaimed, neither it nor the map can change.
+- A reign is won, and earns a crown, exactly when its three decrees please everyone. It can be proclaimed only once, and it doesn't hand over its court or name who's pleased until then.
+- A win earns another crown exactly when the map gives the right height at every point, which it does if everyone was found. It earns another exactly when the trials are within par.
+- Every loss has stars, and no other reign does. There are at most three, each pleases someone, and together they please everyone.
+- The courtiers that a decree is said to please are exactly those whose circles hold it. The forecast leaves out exactly those whose drawn circles hold none of the draft, or who aren't on the map. With everyone found, it foretells the verdict.
+- Recording a reign adds one to its realm's reigns, and to its wins if it earned a crown. It keeps the best number of crowns, and leaves the other realms alone.
 - A trial counts as explained exactly when the circles that it's compared with give its height.
 - The check behind the rings, which mark where a circle could still be, never rules out the true place.
 
+These are proved of every handler and task on the page, by the claims in site/src/app.stet.
+
+- **The reign in play is replaced only when the player asks for another, or another tab has.** The page only ever builds a reign from the save. A new one is saved only by the dialog of realms, the buttons under the verdict, or the link that the page was opened with.
+- A link replaces a reign only if the page found no trials to lose, or the player agreed. A new reign is saved only if the page found that its court isn't the one in play.
+- A move is saved only after the tab has looked for another tab's, and found none.
+- A reign goes in the records only after a proclamation that was accepted.
+- The page deals a court only to build the saved reign. It floats or proclaims a decree only to do that, or in game.stet's own two moves, so no view can try one on a copy.
+
+Two more are in site/src/art. The number that's written on a coin is its trial's height, and each number on the gauge is written level with its own notch, with the throne's height among them.
+
+### Where the proofs stop
+
+- They're about one version of the dealer. That it deals what it always has is only tested.
+- They end at the save's JSON, and say nothing of the browser's storage. If two tabs save within a few milliseconds, one move may be lost.
+- The page's claims say which functions may call which. They can't see what a var holds, or that it's a click that sets a view going. So it's only tested that the reign in play is the one that's saved, which every page test checks after each event. Finding trials to lose, the court in play and another tab's move is only tested too.
+- No claim says what a view shows, or what a number looks like once it's painted.
+- They take Stet's libraries on trust, and its model of a page, which is experimental. They suppose that memory doesn't run out.
+
 ## What's only tested
 
-No claim covers what the page draws or how it calls the rules. Page tests play it by pointer, touch and keys, with interrupted gestures, reloads and two tabs. They read back its words and figures, and pixels of the throne, the circles and the markers. These are only tested too:
+Page tests play the game by pointer, touch and keys, with interrupted gestures and full storage. They read back its words and figures, and pixels of the throne, the circles and the markers. These are only tested too:
 
-- The rules for pointing, above. The pointer is compared with the painted pixels on crowded charts, in four windows. Every portrait's and shield's place is tried against every dot's center.
-- That dealing finishes without a panic. It's tried for every courtier around every decree.
-- That a saved reign comes back as it was, and that a link gives the same court.
-- The crowns for the map and for par, the records, the forecast under the draft, and the names of those whom each final decree pleases.
+- That old saves and links keep their courts. rules/pinned.tests pins 400 courts in each realm. One of each is also opened by its link in the browser, as is a save in the first release's layout.
+- That tabs agree. Two take turns and reload against a plain model, and one that missed another's save has to catch up.
+- That only the total is shown. Two courts that give the same heights have the same words and the same sampled pixels, until the proclamation.
+- The rules for pointing, above. The pointer is compared with the painted pixels on crowded charts, in four windows, and all the way round a shield's edge. Every portrait's and shield's place is tried against every dot's center.
+- The painted digits, which are read back by their shapes: 0 to 4 on each look of coin and on the lit lamp, and 0 to 6 on the gauge's other lamps.
+- That the courts are fun, as below, and that a reload keeps the same portrait on top.
 
-The tests tell one painted digit from another, but which digit it is was checked by eye, as were the characters. The sounds are played in the tests, but nobody has listened to them.
+The characters, the shields' numerals and the chart's labels were checked only by eye. The sounds are played in the tests, but nobody has listened to them.
 
 ## Choices where the brief is silent
 
@@ -56,17 +82,17 @@ The tests tell one painted digit from another, but which digit it is was checked
 - The dealer looks for a court in which no two ideals are the same, and which needs all three decrees (two, in a barony). After 200 tries it takes any that can be won.
 - A map is true if it gives the right height at every point.
 - The throne is at no notches before the first trial. It stays at the last decree's height even after a loss, when it's the monarch who goes in the moat.
-- One reign is saved at a time, and all tabs share it. An abandoned reign isn't counted as a loss.
-- A court follows from its realm and number, so the secret isn't safe from someone who runs the dealer, or who plays the same court twice. A change to the dealer would change the courts of saved reigns and old links.
+- One reign is saved at a time, and all tabs share it. A tab that missed another's move catches up when it's next played, and drops the move that was made on the old reign. An abandoned reign isn't counted as a loss.
+- A court follows from its realm and number, so the secret isn't safe from someone who runs the dealer, or who plays the same court twice. A change to the dealer would change the courts of saved reigns and old links, so the tests refuse one.
 
 ## The code
 
 | In site/src | What's there |
 |-|-|
-| rules/ | The rules and their claims, with no vars or views |
-| art/ | The drawing of the chart and the throne room, on 2D canvases. chart_layout places the marks, for both the drawing and the pointer |
+| rules/ | The rules and their claims, with no vars or views. play holds the reign and the player's map, and every move goes through it |
+| art/ | The drawing of the chart and the throne room, on 2D canvases. chart_layout places the marks and outline shapes the shield, for both the drawing and the pointer |
 | game, ceremony, succession | The reign in play, its final reading, and saving or replacing it |
 | controls, keys, sharing, sound | Input, links and noises |
-| app, and each `_view` | The markup |
+| app, and each `_view` | The markup. app also has the claims about the whole page |
 
 The page uses Stet's look, icons, dialog, tabs, toasts, tooltips and shortcuts. It leaves two parts that might have fitted. extra/gestures is for panning and zooming, and the chart does neither. extra/undo has little to undo here, since a trial can't be unseen and a circle goes back with one drag.
