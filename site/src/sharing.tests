@@ -48,6 +48,19 @@ test "a link asks before it replaces a reign" {
   expect text_of(tab, "#court, #trials-left") == "Empire no. 5 | 60 trials left"
 }
 
+test "a link and the dialog of realms both warn before a map or a draft is lost" {
+  tab = open_first_barony()
+  tab.click(each("Map", "Decree"))
+  pick(tab, 5, 5)
+  work = tab.stored(:local, "reign")
+
+  tab.visit("/?realm=empire&court=5")
+  expect tab.stored(:local, "reign") == work
+  tab.click("Keep my reign")
+  tab.click("New reign")
+  expect text_of(tab, ".caution") == "This abandons the reign that you’re in."
+}
+
 test "a broken link is reported, and changes nothing" {
   tab = open_tab(each("/?realm=moon&court=5", "/?realm=duchy&court=0", "/?realm=duchy"))
   expect tab.is_visible("That link doesn’t name a court.")
