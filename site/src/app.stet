@@ -51,9 +51,9 @@ claim never uses sharing.follow_link except [open_palace]
 // No tab saves a move without first looking for another's.
 claim before succession.save() { succession.catch_up() returned :current }
 
-// A link asks before it throws trials away. The dialog of realms has a warning instead.
+// A link asks before it throws work away. The dialog of realms has a warning instead.
 claim before succession.begin_linked(_, _) {
-  game.has_work_to_lose() returned false or dialog.confirm returned true
+  play.Play.has_work_to_lose returned false or dialog.confirm returned true
 }
 
 // Asking for the court that's in play never wipes its reign.

@@ -24,8 +24,6 @@ pub live court_name = "{@reign.realm.title} no. {@reign.number}"
 // Those whom the draft leaves out, as far as the player's own map can tell.
 pub live left_out = @sketch.left_out(@reign.realm)
 
-pub fn has_work_to_lose() -> Bool { not @reign.is_over() and not @reign.trials.is_empty() }
-
 pub fn restore() {
   @play = succession.saved_play()
   @news = if @reign.latest_trial is some(trial) { report(trial) } else { invitation }

@@ -40,7 +40,7 @@ pub fn follow_link() {
   ) else return toasts.show("That link doesn’t name a court.", kind: :error)
 
   if succession.is_sitting(realm, number) { return }
-  if game.has_work_to_lose() {
+  if game.play.has_work_to_lose() {
     detail = "This abandons the reign that you’re in."
     question = "Take the throne of {realm.title} no. {number}?"
     if not await dialog.confirm(

@@ -81,6 +81,14 @@ pub fn Play.proclaim(edit self) -> Bool {
   @reign.proclaim(@sketch.draft)
 }
 
+// An unfinished reign has work in it unless beginning its court afresh would give it all back.
+pub fn Play.has_work_to_lose(self) -> Bool {
+  spec afresh = Play { reign: Reign(@reign.realm, @reign.number), sketch: Sketch {} }
+  claim result == (not @reign.is_over() and self != afresh)
+
+  not @reign.is_over() and not @reign.trials.is_empty()
+}
+
 // A reign's realm and number settle its court.
 pub spec fn Play.has_court_of(self, other: Play) -> Bool {
   @reign.realm == other.reign.realm and @reign.number == other.reign.number
