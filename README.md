@@ -36,6 +36,7 @@ These are proved for every court and every order of moves, in site/src/rules.
 - Each courtier's circle has the size that's listed for them, and its center is never on the chart's rim.
 - A new point is accepted as a trial exactly when the reign is unfinished and has trials left. A point that was tried before costs nothing.
 - Placing a courtier moves nobody else, and only those at court can be on the map. Once the draft is proclaimed, neither it nor the map can change.
+- A reign has work to lose exactly when it's unfinished, and beginning its court afresh wouldn't give it all back. So a trial, a circle or a drafted decree is enough.
 - A reign is won, and earns a crown, exactly when its three decrees please everyone. It can be proclaimed only once, and it doesn't hand over its court or name who's pleased until then.
 - A win earns another crown exactly when the map gives the right height at every point, which it does if everyone was found. It earns another exactly when the trials are within par.
 - Every loss has stars, and no other reign does. There are at most three, each pleases someone, and together they please everyone.
@@ -47,7 +48,7 @@ These are proved for every court and every order of moves, in site/src/rules.
 These are proved of every handler and task on the page, by the claims in site/src/app.stet.
 
 - **The reign in play is replaced only when the player asks for another, or another tab has.** The page only ever builds a reign from the save. A new one is saved only by the dialog of realms, the buttons under the verdict, or the link that the page was opened with.
-- A link replaces a reign only if the page found no trials to lose, or the player agreed. A new reign is saved only if the page found that its court isn't the one in play.
+- A link replaces a reign only if the page found no work to lose, or the player agreed. A new reign is saved only if the page found that its court isn't the one in play.
 - A move is saved only after the tab has looked for another tab's, and found none.
 - A reign goes in the records only after a proclamation that was accepted.
 - The page deals a court only to build the saved reign. It floats or proclaims a decree only to do that, or in game.stet's own two moves, so no view can try one on a copy.
@@ -58,7 +59,7 @@ Two more are in site/src/art. The number that's written on a coin is its trial's
 
 - They're about one version of the dealer. That it deals what it always has is only tested.
 - They end at the save's JSON, and say nothing of the browser's storage. If two tabs save within a few milliseconds, one move may be lost.
-- The page's claims say which functions may call which. They can't see what a var holds, or that it's a click that sets a view going. So it's only tested that the reign in play is the one that's saved, which every page test checks after each event. Finding trials to lose, the court in play and another tab's move is only tested too.
+- The page's claims say which functions may call which. They can't see what a var holds, or that it's a click that sets a view going. So it's only tested that the reign in play is the one that's saved, which every page test checks after each event. Finding the court in play and another tab's move is only tested too.
 - No claim says what a view shows, or what a number looks like once it's painted.
 - They take Stet's libraries on trust, and its model of a page, which is experimental. They suppose that memory doesn't run out.
 

@@ -86,7 +86,7 @@ pub fn Play.has_work_to_lose(self) -> Bool {
   spec afresh = Play { reign: Reign(@reign.realm, @reign.number), sketch: Sketch {} }
   claim result == (not @reign.is_over() and self != afresh)
 
-  not @reign.is_over() and not @reign.trials.is_empty()
+  not @reign.is_over() and (not @reign.trials.is_empty() or @sketch != Sketch {})
 }
 
 // A reign's realm and number settle its court.
