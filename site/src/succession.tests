@@ -121,6 +121,43 @@ test "a tab that missed the start of today's court carries on with it" {
   expect text_of(tab, "#court, #trials-left") == "Kingdom no. 20270301 | 51 trials left"
 }
 
+const newer_reign = Saved { realm: :empire, number: 5, trials: [at(1, 1)], latest: at(1, 1) }
+
+test "a tab that missed a new reign doesn't throw it away from under an old verdict" {
+  tab = open_first_barony()
+  draft(tab, [(0, 0), (1, 0), (2, 0)])
+  tab.click("Proclaim all three")
+  tab.click("Proclaim")
+  tab.reload()
+  save_unheard(tab, newer_reign)
+  tab.click("Another barony")
+  expect tab.stored(:local, "reign") == json.encode(newer_reign)
+  expect text_of(tab, "#court, #trials-left") == "Empire no. 5 | 59 trials left"
+}
+
+test "the dialog of realms warns of a reign that its tab had missed, before abandoning it" {
+  choice = each(css(".realm", showing: "Kingdom"), "Today’s kingdom")
+  tab = open_first_barony()
+  tab.click("New reign")
+  save_unheard(tab, newer_reign)
+  tab.click(choice)
+  expect tab.stored(:local, "reign") == json.encode(newer_reign)
+  expect text_of(tab, ".caution") == "This abandons the reign that you’re in."
+  tab.click(choice)
+  expect text_of(tab, "#court").starts_with("Kingdom") and tab.count(css("dialog")) == 0
+}
+
+test "a link asks again if its tab missed a new reign while the question was open" {
+  tab = open_first_barony()
+  pick(tab, 5, 5)
+  tab.visit("/?realm=duchy&court=77")
+  save_unheard(tab, newer_reign)
+  tab.click("Take it")
+  expect tab.stored(:local, "reign") == json.encode(newer_reign)
+  tab.click("Take it")
+  expect text_of(tab, "#court") == "Duchy no. 77"
+}
+
 test "a reign that can't be saved goes on, and is saved once there's room" {
   tab = open_first_barony()
   has_saved_before = each(true, false)
