@@ -48,8 +48,9 @@ claim never uses succession.begin_todays except [RealmPicker]
 claim never uses succession.begin_linked except [sharing.follow_link]
 claim never uses sharing.follow_link except [open_palace]
 
-// No tab saves a move without first looking for another's.
+// No tab writes over a reign that it hadn't shown, whether with a move or with a new reign.
 claim before succession.save() { succession.catch_up() returned :current }
+claim before succession.save_new(_, _) { succession.catch_up() returned :current }
 
 // A link asks before it throws work away. The dialog of realms has a warning instead.
 claim before succession.begin_linked(_, _) {
@@ -58,7 +59,7 @@ claim before succession.begin_linked(_, _) {
 
 // Asking for the court that's in play never wipes its reign.
 claim before succession.save_new(realm, number) {
-  succession.catch_up called and succession.is_sitting(realm, number) returned false
+  succession.is_sitting(realm, number) returned false
 }
 
 // A reign goes in the records as it's proclaimed, and not again when it's reloaded.
