@@ -49,7 +49,7 @@ These are proved of every handler and task on the page, by the claims in site/sr
 
 - **The reign in play is replaced only when the player asks for another, or another tab has.** The page only ever builds a reign from the save. A new one is saved only by the dialog of realms, the buttons under the verdict, or the link that the page was opened with.
 - A link replaces a reign only if the page found no work to lose, or the player agreed. A new reign is saved only if the page found that its court isn't the one in play.
-- A move is saved only after the tab has looked for another tab's, and found none.
+- A move or a new reign is saved only after the tab has looked for another tab's move, and found none.
 - A reign goes in the records only after a proclamation that was accepted.
 - The page deals a court only to build the saved reign. It floats or proclaims a decree only to do that, or in game.stet's own two moves, so no view can try one on a copy.
 
@@ -83,7 +83,7 @@ The characters, the shields' numerals and the chart's labels were checked only b
 - The dealer looks for a court in which no two ideals are the same, and which needs all three decrees (two, in a barony). After 200 tries it takes any that can be won.
 - A map is true if it gives the right height at every point.
 - The throne is at no notches before the first trial. It stays at the last decree's height even after a loss, when it's the monarch who goes in the moat.
-- One reign is saved at a time, and all tabs share it. A tab that missed another's move catches up when it's next played, and drops the move that was made on the old reign. An abandoned reign isn't counted as a loss.
+- One reign is saved at a time, and all tabs share it. A tab that missed another's move catches up when it's next played, says so, and drops the move or the choice of realm that was made on the old reign. A link asks again. An abandoned reign isn't counted as a loss.
 - A court follows from its realm and number, so the secret isn't safe from someone who runs the dealer, or who plays the same court twice. A change to the dealer would change the courts of saved reigns and old links, so the tests refuse one.
 
 ## The code

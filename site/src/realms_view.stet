@@ -14,24 +14,13 @@ pub view RealmPicker(on.close) {
     }
     <div class="realms">
       for realm in Realm.all key realm.name {
-        <button
-          class="plain realm"
-          on.click={
-            succession.begin_at_random(realm)
-            on.close()
-          }
-        >
+        <button class="plain realm" on.click={if succession.begin_at_random(realm) { on.close() }}>
           <RealmSummary realm={realm}/>
         </button>
       }
     </div>
     <footer>
-      <button
-        on.click={
-          succession.begin_todays()
-          on.close()
-        }
-      >
+      <button on.click={if succession.begin_todays() { on.close() }}>
         <Icon name={icons.calendar}/>
         "Today’s kingdom"
       </button>

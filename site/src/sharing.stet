@@ -39,19 +39,18 @@ pub fn follow_link() {
     CourtNumber.of(number_text.to_int() else 0),
   ) else return toasts.show("That link doesn’t name a court.", kind: :error)
 
-  if succession.is_sitting(realm, number) { return }
-  if game.play.has_work_to_lose() {
-    detail = "This abandons the reign that you’re in."
-    question = "Take the throne of {realm.title} no. {number}?"
-    if not await dialog.confirm(
-      question,
-      detail: detail,
-      accept: "Take it",
-      decline: "Keep my reign",
-    ) {
-      return
-    }
+  // A tab that had to catch up asks again, since the answer was about a reign that's gone.
+  while not succession.is_sitting(realm, number) {
+    if game.play.has_work_to_lose() and not await agrees_to_take(realm, number) { return }
+    if succession.begin_linked(realm, number) { return }
   }
+}
 
-  succession.begin_linked(realm, number)
+fn agrees_to_take(realm: Realm, number: CourtNumber) -> Bool {
+  await dialog.confirm(
+    "Take the throne of {realm.title} no. {number}?",
+    detail: "This abandons the reign that you’re in.",
+    accept: "Take it",
+    decline: "Keep my reign",
+  )
 }

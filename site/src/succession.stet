@@ -1,6 +1,7 @@
 // Keeps the reign between visits, and puts one reign in the place of another.
 import storage
 import time
+import widgets/toasts
 
 import ./ceremony
 import ./controls
@@ -35,6 +36,7 @@ pub fn catch_up() -> Standing {
   @saved.read_again()
   if @saved.value == heard { return :current }
   resume()
+  toasts.show("Another tab had changed the reign, so this one has caught up instead.")
   :overtaken
 }
 
@@ -44,25 +46,28 @@ pub fn write_in_annals() {
   @annals.change(it => it.add(realm, verdict.crowns()))
 }
 
-pub fn begin_at_random(realm: Realm) {
+pub fn begin_at_random(realm: Realm) -> Bool {
   begin(realm, number_other_than(game.reign.number, Random.below(last_random_number - 1)))
 }
 
 // Everyone gets the same court on the same date, and its number is that date.
-pub fn begin_todays() {
+pub fn begin_todays() -> Bool {
   today = time.date(Clock.now() + 1m * Window.utc_offset_minutes())
-  begin(:kingdom, CourtNumber.of(today.year * 10_000 + today.month * 100 + today.day) else return)
+  begin(:kingdom, today.year * 10_000 + today.month * 100 + today.day)
 }
 
 // This has a name of its own so that app.stet can claim when it's called.
-pub fn begin_linked(realm: Realm, number: CourtNumber) { begin(realm, number) }
+pub fn begin_linked(realm: Realm, number: CourtNumber) -> Bool { begin(realm, number) }
 
-// To ask for the court that's already sitting is to carry on with it.
-fn begin(realm: Realm, number: CourtNumber) {
-  _ = catch_up()
-  if is_sitting(realm, number) { return }
+// To ask for the court that's already sitting is to carry on with it. This returns false if the tab
+// had to catch up instead, since the player hasn't been warned of the reign that they'd now lose.
+fn begin(realm: Realm, number: CourtNumber) -> Bool {
+  standing = catch_up()
+  if is_sitting(realm, number) { return true }
+  if standing == :overtaken { return false }
   save_new(realm, number)
   resume()
+  true
 }
 
 pub fn is_sitting(realm: Realm, number: CourtNumber) -> Bool {

@@ -89,14 +89,15 @@ fn save_unheard(tab: BrowserTab, saved: Saved) {
   tab.store(:local, "reign", json.encode(saved), is_heard: false)
 }
 
+const newer_reign = Saved { realm: :empire, number: 5, trials: [at(1, 1)], latest: at(1, 1) }
+
 test "a tab that missed a new reign catches up, and doesn't bring its old one back" {
   tab = open_first_barony()
   tab.click(each("Try", "Map", "Decree"))
-  newer = Saved { realm: :empire, number: 5, trials: [at(1, 1)], latest: at(1, 1) }
-  save_unheard(tab, newer)
+  save_unheard(tab, newer_reign)
   pick(tab, 6, 6)
   expect text_of(tab, "#court, #trials-left") == "Empire no. 5 | 59 trials left"
-  expect tab.stored(:local, "reign") == json.encode(newer)
+  expect tab.stored(:local, "reign") == json.encode(newer_reign)
   pick(tab, 6, 6)
   expect text_of(tab, "#trials-left") == "58 trials left"
 }
@@ -121,8 +122,6 @@ test "a tab that missed the start of today's court carries on with it" {
   expect text_of(tab, "#court, #trials-left") == "Kingdom no. 20270301 | 51 trials left"
 }
 
-const newer_reign = Saved { realm: :empire, number: 5, trials: [at(1, 1)], latest: at(1, 1) }
-
 test "a tab that missed a new reign doesn't throw it away from under an old verdict" {
   tab = open_first_barony()
   draft(tab, [(0, 0), (1, 0), (2, 0)])
@@ -133,6 +132,7 @@ test "a tab that missed a new reign doesn't throw it away from under an old verd
   tab.click("Another barony")
   expect tab.stored(:local, "reign") == json.encode(newer_reign)
   expect text_of(tab, "#court, #trials-left") == "Empire no. 5 | 59 trials left"
+  expect tab.is_visible("Another tab had changed the reign, so this one has caught up instead.")
 }
 
 test "the dialog of realms warns of a reign that its tab had missed, before abandoning it" {

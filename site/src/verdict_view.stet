@@ -45,7 +45,7 @@ pub view WhatNext(is_won: Bool) {
 
 // The button is about to go, so the focus is given to where the game is played.
 fn begin(realm: Realm) {
-  succession.begin_at_random(realm)
+  _ = succession.begin_at_random(realm)
   Window.focus("chart")
 }
 
