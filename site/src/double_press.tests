@@ -1,7 +1,10 @@
 // The second half of a double click or tap lands on whatever the first half left there.
+import json
 import test_tabs { BrowserTab, css, wait }
 
 import ./player { chart, draft, open_first_barony, pixel, place, text_of }
+import ./rules/samples { at }
+import ./rules/saved { Saved }
 
 with test_tabs
 
@@ -13,11 +16,17 @@ fn spot_in(tab: BrowserTab, target: Str, offset: (F64, F64)? = none) -> (F64, F6
   (box.x + x, box.y + y)
 }
 
-// This touches whatever is at that spot in the window, and then pauses as between two quick taps.
-fn tap_at(tab: BrowserTab, spot: (F64, F64)) {
+// The open dialog or else the page, with the spot's place in it.
+fn on_top_at(tab: BrowserTab, spot: (F64, F64)) -> (Text, F64, F64) {
   top = css(if tab.count(css("dialog")) > 0 { "dialog" } else { "html" })
   box = tab.bounding_box(top)
-  tab.finger_down(top, spot.0 - box.x, spot.1 - box.y)
+  (top, spot.0 - box.x, spot.1 - box.y)
+}
+
+// This touches whatever is at that spot in the window, and then pauses as between two quick taps.
+fn tap_at(tab: BrowserTab, spot: (F64, F64)) {
+  (top, x, y) = on_top_at(tab, spot)
+  tab.finger_down(top, x, y)
   tab.finger_up()
   wait(100ms)
 }
@@ -58,4 +67,56 @@ test "a double click strikes out one decree, and not the one that moves up into 
   tab.double_click("Strike out decree I")
   expect text_of(tab, ".draft span")
     == "5% tax, 0 festival days | 10% tax, 0 festival days | Not yet chosen"
+}
+
+// Each has the clicks that lead to it, and selects all the controls that are then tried.
+const screens: List<(List<Text>, Text)> = [
+  (["Try"], "#chart"),
+  (["Map"], "#chart, .roster .icon"),
+  (["Decree"], "#chart, .desk .draft button, .desk .primary"),
+  (["Try", "How to rule"], "dialog button"),
+  (["Map", "How to rule"], "dialog button"),
+  (["Map", "New reign"], "dialog button"),
+  (["Decree", "Proclaim all three"], "dialog button"),
+]
+
+// The chart's middle is near the first decree, so that a press there has one to strike out.
+fn set_up(tab: BrowserTab, clicks: [Text]) {
+  var saved = Saved { trials: [at(1, 1)], latest: at(1, 1) }
+  saved.sketch.draft = [at(5, 5), at(1, 0), at(2, 0)]
+  saved.sketch.place(:jester, at(1, 11))
+  saved.sketch.place(:duchess, at(11, 11))
+  tab.store(:local, "reign", json.encode(saved))
+  tab.reload()
+  tab.set_frame_rate(4)
+  for target in clicks { tab.click(target) }
+}
+
+// A new reign's number is left out, since it's drawn at random.
+fn moves_in(tab: BrowserTab) -> Saved {
+  Saved { ..json.decode<Saved>(tab.stored(:local, "reign") else panic("it's set up")), number: 1 }
+}
+
+test "whatever is pressed twice quickly, by mouse or finger, the reign is as if it were once" {
+  set_time_limit(120s)
+  (clicks, controls) = screens[each(0..7)]
+  tab = open_first_barony()
+
+  // In this window the dialogs lie over the chart, and nothing has to be scrolled to.
+  tab.resize(600, 1400)
+  set_up(tab, clicks)
+  for box in tab.bounding_boxes(css(controls)) {
+    spot = (box.x + box.width / 2.0, box.y + box.height / 2.0)
+    set_up(tab, clicks)
+    tap_at(tab, spot)
+    once = moves_in(tab)
+    tap_at(tab, spot)
+    expect moves_in(tab) == once
+
+    set_up(tab, clicks)
+    (top, x, y) = on_top_at(tab, spot)
+    tab.point_at(top, x, y)
+    tab.double_click(top)
+    expect moves_in(tab) == once
+  }
 }
