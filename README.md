@@ -22,6 +22,7 @@ A portrait or a shield that would hide something on its dot is drawn small, besi
 - Pointing anywhere on a portrait or a shield means the dot that it belongs to, for the sights, the line under the chart, a click and the start of a drag. Where two overlap, the one on top counts. A portrait's shadow and the rings round a dot aren't part of either.
 - Everywhere else, the nearest dot is meant.
 - A press that never leaves its dot, or what shows of that dot's portrait and shield, is a click on that dot. Once it has left them it's a drag, and follows the nearest dot, whatever it passes over.
+- The second half of a double click or tap isn't a click, on the chart or on a decree's cross. It can still become a drag.
 
 So dragging a portrait moves that courtier and nobody else, and a click on a portrait or a shield never acts on another dot. No mark covers the center of another dot, so each can always be picked there.
 
@@ -93,7 +94,7 @@ The characters, the shields' numerals and the chart's labels were checked only b
 | rules/ | The rules and their claims, with no vars or views. play holds the reign and the player's map, and every move goes through it |
 | art/ | The drawing of the chart and the throne room, on 2D canvases. chart_layout places the marks and outline shapes the shield, for both the drawing and the pointer |
 | game, ceremony, succession | The reign in play, its final reading, and saving or replacing it |
-| controls, keys, sharing, sound | Input, links and noises |
+| controls, double_press, keys, sharing, sound | Input, links and noises |
 | app, and each `_view` | The markup. app also has the claims about the whole page |
 
 The page uses Stet's look, icons, dialog, tabs, toasts, tooltips and shortcuts. It leaves two parts that might have fitted. extra/gestures is for panning and zooming, and the chart does neither. extra/undo has little to undo here, since a trial can't be unseen and a circle goes back with one drag.

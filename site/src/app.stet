@@ -7,6 +7,7 @@ import widgets/tooltips
 
 import ./chart_view { Chart }
 import ./desk_view { Desk }
+import ./double_press
 import ./game
 import ./hall_view { Hall }
 import ./help_view { Help }
@@ -81,7 +82,13 @@ task open_palace {
 }
 
 view Page() {
-  <div class="palace dark" on.keydown={keys.press(event)}>
+  <div
+    class="palace dark"
+    on.keydown={keys.press(event)}
+    on.pointerdown={double_press.note_press(event)}
+    on.mousedown={double_press.note_count(event)}
+    on.pointerup={double_press.note_lift(event)}
+  >
     <Masthead/>
     <main>
       <Hall/>

@@ -58,7 +58,6 @@ pub view Chart() {
       aria-label="Chart of taxes and festivals. Aim with the arrow keys, and press Enter."
       on.mount={await keep_painted(element)}
       on.pointerdown={controls.press_pointer(event)}
-      on.mousedown={controls.ignore_double_click(event)}
       on.pointermove={controls.move_pointer(event)}
       on.pointerup={controls.lift_pointer(event)}
       on.pointerleave={controls.leave()}

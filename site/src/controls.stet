@@ -2,6 +2,7 @@
 import ./art/chart_layout { lay_out, point_meant }
 import ./art/parchment { spot_at }
 import ./ceremony
+import ./double_press
 import ./game
 import ./rules/chart { Point }
 import ./rules/realm { Courtier }
@@ -17,8 +18,8 @@ pub table Tool | title: Str {
 }
 
 // A press that has strayed from its first point and that point's marks is a drag, even if it comes
-// back. Until then it stays on that point, as a click or as the second half of a double click.
-type Gesture = click | second_click | drag
+// back. Until then it stays on that point.
+type Gesture = click | drag
 type Press { pointer: Int, start: Point, held: Courtier?, gesture: Gesture = :click }
 
 pub var tool = Tool.trial
@@ -30,7 +31,7 @@ pub var chosen = Courtier.jester
 pub var aim: Point? = none
 var press: Press? = none
 
-live dragged = if @press is some(press) and press.gesture != :click { press.held } else { none }
+live dragged = if @press is some(press) and press.gesture == :drag { press.held } else { none }
 
 live is_mapping = @tool == :map and not game.reign.is_over()
 
@@ -78,12 +79,6 @@ pub fn press_pointer(event: PointerEvent) {
   @press = Press { pointer: event.id, start, held: token else @placing }
 }
 
-// The second half of a double click would undo the first, or spend a trial that was meant for a
-// button in a dialog that has just closed.
-pub fn ignore_double_click(event: PointerEvent) {
-  if edit @press is some(press) and event.click_count > 1 { press.gesture = :second_click }
-}
-
 pub fn move_pointer(event: PointerEvent) {
   if @press is some(press) and press.pointer != event.id { return }
   point = point_under(event)
@@ -101,7 +96,7 @@ pub fn lift_pointer(event: PointerEvent) {
   move_pointer(event)
   finished = @press.take() else return
   if finished.gesture == :click {
-    click(finished.start)
+    if not double_press.is_second_half { click(finished.start) }
   } else if finished.held is some(courtier) {
     game.place(courtier, @aim)
   }

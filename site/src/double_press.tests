@@ -120,3 +120,23 @@ test "whatever is pressed twice quickly, by mouse or finger, the reign is as if 
     expect moves_in(tab) == once
   }
 }
+
+test "taps that are a dot or half a second apart all count" {
+  tab = open_first_barony()
+  tab.resize(340, 700)
+  tab.click("Decree")
+  spots = [3.0, 4.0, 5.0].map(tax => spot_in(tab, chart(), offset: pixel(tab, tax, 3.0)))
+  for spot in spots { tap_at(tab, spot) }
+  wait(400ms)
+  tap_at(tab, spots[2])
+  expect text_of(tab, ".draft span")
+    == "15% tax, 3 festival days | 20% tax, 3 festival days | Not yet chosen"
+}
+
+test "a key still strikes out a decree after a double click" {
+  tab = open_first_barony()
+  draft(tab, [(0, 0), (1, 0), (2, 0)])
+  tab.double_click("Strike out decree I")
+  tab.press_in("Strike out decree I", "enter")
+  expect text_of(tab, ".draft span") == "10% tax, 0 festival days | Not yet chosen | Not yet chosen"
+}
