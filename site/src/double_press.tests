@@ -2,7 +2,7 @@
 import json
 import test_tabs { BrowserTab, css, wait }
 
-import ./player { chart, draft, open_first_barony, pixel, place, text_of }
+import ./player { chart, draft, open_first_barony, pick, pixel, place, text_of }
 import ./rules/samples { at }
 import ./rules/saved { Saved }
 
@@ -139,4 +139,12 @@ test "a key still strikes out a decree after a double click" {
   tab.double_click("Strike out decree I")
   tab.press_in("Strike out decree I", "enter")
   expect text_of(tab, ".draft span") == "10% tax, 0 festival days | Not yet chosen | Not yet chosen"
+}
+
+test "a second Enter on New reign doesn't abandon the reign" {
+  tab = open_first_barony()
+  pick(tab, 1, 1)
+  tab.press_in("New reign", "enter")
+  tab.press("enter")
+  expect text_of(tab, "#court, #trials-left") == "Barony no. 1 | 35 trials left"
 }
