@@ -148,3 +148,14 @@ test "a second Enter on New reign doesn't abandon the reign" {
   tab.press("enter")
   expect text_of(tab, "#court, #trials-left") == "Barony no. 1 | 35 trials left"
 }
+
+test "no dialog opens with the focus on something that changes the reign" {
+  tab = open_first_barony()
+  set_up(tab, ["Decree"])
+  before = tab.stored(:local, "reign")
+  opener = each("New reign", "How to rule", "Proclaim all three", "/?realm=duchy&court=77")
+  if opener.starts_with("/") { tab.visit(opener) } else { tab.press_in(opener, "enter") }
+  expect tab.count(css("dialog")) == 1
+  tab.press("enter")
+  expect tab.stored(:local, "reign") == before
+}
