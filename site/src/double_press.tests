@@ -147,6 +147,8 @@ test "a second Enter on New reign doesn't abandon the reign" {
   tab.press_in("New reign", "enter")
   tab.press("enter")
   expect text_of(tab, "#court, #trials-left") == "Barony no. 1 | 35 trials left"
+  for key in ["tab", "tab", "enter"] { tab.press(key) }
+  expect text_of(tab, "#court").starts_with("Duchy")
 }
 
 test "no dialog opens with the focus on something that changes the reign" {

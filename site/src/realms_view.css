@@ -1,3 +1,4 @@
+h2 { outline: none }
 .caution { color: #ffb3a8 }
 
 .realms {

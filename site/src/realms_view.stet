@@ -8,7 +8,7 @@ import ./succession
 
 pub view RealmPicker(on.close) {
   <dialog.Dialog class="picker" aria-label="New reign" on.close={on.close()}>
-    <h2>"Choose a realm"</h2>
+    <h2 tabindex="-1" autofocus>"Choose a realm"</h2>
     if game.play.has_work_to_lose() {
       <p class="caution">"This abandons the reign that you’re in."</p>
     }
