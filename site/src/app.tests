@@ -43,7 +43,7 @@ test "the sound stays off once it's muted" {
 }
 
 test "the largest court fits any window, with the throne and the chart in sight together" {
-  (width, height) = each((340, 700), (390, 800), (820, 1100), (1280, 800))
+  (width, height) = each((340, 700), (390, 800), (667, 375), (820, 1100), (1280, 800))
   tab = open_tab("/?realm=empire&court=3")
   tab.resize(width, height)
   expect not tab.overflows_horizontally(css("html"))
