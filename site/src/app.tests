@@ -55,6 +55,25 @@ test "the largest court fits any window, with the throne and the chart in sight 
   expect text_of(tab, "#news").starts_with("60% tax, 12 festival days")
 }
 
+const screen_sizes: List<(Int, Int)> = [
+  (320, 568), (360, 640), (375, 667), (390, 700), (390, 844), (430, 932), (600, 960), (768, 1024),
+  (820, 1180), (720, 1280), (1080, 1920),
+]
+
+// On the smallest, the masthead has to be scrolled away first.
+test "the throne and the chart fit on any common screen, either way up" {
+  set_time_limit(120s)
+  tab = open_tab("/?realm=empire&court=3")
+  tab.set_frame_rate(4)
+  for (width, height) in screen_sizes.flat_map(size => [size, (size.1, size.0)]) {
+    tab.resize(width, height)
+    (hall, chart) = (tab.bounding_box(css("#hall")), tab.bounding_box(css("#chart")))
+    span = max(hall.y + hall.height, chart.y + chart.height) - min(hall.y, chart.y)
+    expect span <= F64(height) and not hall.overlaps(chart)
+    expect not tab.overflows_horizontally(css("html, .desk"))
+  }
+}
+
 test "random play never breaks the page" {
   set_time_limit(120s)
   tab = open_first_barony()
