@@ -121,9 +121,8 @@ canvas { display: block }
   #hall { height: 15rem }
 }
 
-/* On a phone, the throne stays in sight just above the chart. */
 @media (width < 44rem) {
-  .palace { max-width: 34rem; padding-inline: 0.5rem }
+  .palace { padding-inline: 0.5rem }
 
   .masthead { min-height: 3.5rem; gap: 0.25rem }
   .masthead hgroup { display: grid; line-height: 1.15 }
@@ -133,6 +132,11 @@ canvas { display: block }
 
   h1 { font-size: 1.25rem; line-height: 1.15 }
   #court { font-size: 0.9rem }
+}
+
+/* On an upright phone, the throne stays in sight just above the chart. */
+@media (width < 44rem) and (orientation: portrait), (width < 35rem) {
+  .palace { max-width: 34rem }
 
   main { display: block }
 

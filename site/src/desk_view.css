@@ -110,8 +110,8 @@
   .desk { min-height: 0 }
 }
 
-/* On a phone, the tools come first, next to the chart that they work on. */
-@media (width < 44rem) {
+/* On an upright phone, the tools come first, next to the chart that they work on. */
+@media (width < 44rem) and (orientation: portrait), (width < 35rem) {
   .desk { gap: 0.6rem; padding: 0.6rem }
   .desk :global([role="tablist"]) { order: -1 }
 }

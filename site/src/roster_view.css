@@ -44,7 +44,7 @@ canvas {
 .seat > span { display: grid; line-height: 1.15 }
 small { color: var(--mist) }
 
-@media (width < 44rem) {
+@media (width < 44rem) and (orientation: portrait), (width < 35rem) {
   .roster { grid-template-columns: 1fr 1fr; font-size: 0.85rem }
   .seat { gap: 0.35rem; font-size: inherit }
   .icon { width: 1.5rem; min-width: 0; padding: 0 }
