@@ -35,3 +35,11 @@ test "each realm keeps its own count, and its best result" {
   expect annals.record_in(:duchy) == Record { reigns: 3, wins: 2, best: 2 }
   expect annals.record_in(:barony) == Record {}
 }
+
+test "a record that was edited up to its limit stays there" {
+  var annals = Annals {}
+  annals.records[:duchy] = Record { reigns: u32.max_value(), wins: u32.max_value() }
+  annals.add(:duchy, 2)
+  expect annals.record_in(:duchy)
+    == Record { reigns: u32.max_value(), wins: u32.max_value(), best: 2 }
+}
