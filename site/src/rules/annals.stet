@@ -21,6 +21,8 @@ pub fn Annals.add(edit self, realm: Realm, crowns: Crowns) {
     other == realm or @record_in(other) == (old self).record_in(other)
   }
 
+  claim never panics
+
   edit record = @records.get_or_insert(realm, Record {})
   record.reigns += 1
   if crowns > 0 { record.wins += 1 }
