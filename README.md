@@ -42,7 +42,7 @@ These are proved for every court and every order of moves, in site/src/rules.
 - A win earns another crown exactly when the map gives the right height at every point, which it does if everyone was found. It earns another exactly when the trials are within par.
 - Every loss has stars, and no other reign does. There are at most three, each pleases someone, and together they please everyone.
 - The courtiers that a decree is said to please are exactly those whose circles hold it. The forecast leaves out exactly those whose drawn circles hold none of the draft, or who aren't on the map. With everyone found, it foretells the verdict.
-- Recording a reign adds one to its realm's reigns, and to its wins if it earned a crown. It keeps the best number of crowns, and leaves the other realms alone.
+- Recording a reign adds one to its realm's reigns, and to its wins if it earned a crown. It keeps the best number of crowns, and leaves the other realms alone. It never panics, and a count that was edited up to its limit stays there.
 - A trial counts as explained exactly when the circles that it's compared with give its height.
 - The check behind the rings, which mark where a circle could still be, never rules out the true place.
 

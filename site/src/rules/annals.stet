@@ -12,10 +12,12 @@ Annals is Json
 
 pub fn Annals.record_in(self, realm: Realm) -> Record { @records.get(realm) else Record {} }
 
+// Only a count that was edited by hand can reach its limit.
 pub fn Annals.add(edit self, realm: Realm, crowns: Crowns) {
   spec before = old @record_in(realm)
-  claim @record_in(realm).reigns == before.reigns + 1
-  claim @record_in(realm).wins == before.wins + (if crowns == 0 { 0 } else { 1 })
+  claim @record_in(realm).reigns == min(before.reigns + 1, u32.max_value())
+  claim @record_in(realm).wins
+    == min(before.wins + (if crowns == 0 { 0 } else { 1 }), u32.max_value())
   claim @record_in(realm).best == max(before.best, crowns)
   claim every other: Realm {
     other == realm or @record_in(other) == (old self).record_in(other)
@@ -24,8 +26,8 @@ pub fn Annals.add(edit self, realm: Realm, crowns: Crowns) {
   claim never panics
 
   edit record = @records.get_or_insert(realm, Record {})
-  record.reigns += 1
-  if crowns > 0 { record.wins += 1 }
+  if record.reigns < u32.max_value() { record.reigns += 1 }
+  if crowns > 0 and record.wins < u32.max_value() { record.wins += 1 }
   record.best = max(record.best, crowns)
 }
 
