@@ -1,4 +1,4 @@
-import test_tabs { BrowserTab, css, open_blank_tab }
+import test_tabs { BrowserTab, css, open_blank_tab, open_tab }
 
 import ./player {
   draft, map_first_barony, open_first_barony, pick, place, sit_through_reading, text_of,
@@ -56,6 +56,15 @@ test "a loss is written down too, and leads to another try" {
   expect text_of(tab, "#court") != "Barony no. 1"
   tab.click("New reign")
   expect text_of(tab, ".record").starts_with("Won 0 of 1 |")
+}
+
+test "a reign is written down under its own realm" {
+  tab = open_tab("/?realm=kingdom&court=1")
+  draft(tab, [(0, 0), (1, 0), (2, 0)])
+  tab.click("Proclaim all three")
+  tab.click("Proclaim")
+  tab.click("New reign")
+  expect text_of(tab, ".record") == "Not yet ruled | Not yet ruled | Won 0 of 1 | Not yet ruled"
 }
 
 test "a new reign that interrupts the reading hears no more of it" {

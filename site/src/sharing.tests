@@ -61,6 +61,13 @@ test "a link and the dialog of realms both warn before a map or a draft is lost"
   expect text_of(tab, ".caution") == "This abandons the reign that you’re in."
 }
 
+test "a link that shares only its number or its realm with the court in play is another court" {
+  (link, name) =
+    each(("/?realm=duchy&court=1", "Duchy no. 1"), ("/?realm=barony&court=2", "Barony no. 2"))
+
+  expect text_of(open_tab(link), "#court") == name
+}
+
 test "a broken link is reported, and changes nothing" {
   tab = open_tab(each("/?realm=moon&court=5", "/?realm=duchy&court=0", "/?realm=duchy"))
   expect tab.is_visible("That link doesn’t name a court.")
