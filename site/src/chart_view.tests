@@ -1,6 +1,8 @@
-import test_tabs { BrowserTab, css }
+import test_tabs { BrowserTab, css, open_tab }
 
+import ./art/portraits { color_of }
 import ./player { aim_at, color_on_chart, drag, open_first_barony, pick, place, text_of }
+import ./rules/realm { Courtier }
 
 with test_tabs
 
@@ -23,6 +25,17 @@ test "a circle is drawn where it's placed, at its true size" {
   // A point on the edge takes the courtier's color, and the next one along doesn't.
   expect color_on_chart(tab, 7.0, 5.0) == bishop_purple
   expect color_on_chart(tab, 7.0, 6.0) == "#a8936a"
+}
+
+test "every courtier's circle has the radius that's listed, halves included" {
+  tab = open_tab("/?realm=empire&court=3")
+  for seat, radius in [4.0, 3.5, 3.0, 2.5, 4.5, 2.0] {
+    courtier = Courtier.all[seat]
+    place(tab, courtier.title, 6, 6)
+    tab.click("Try")
+    expect color_on_chart(tab, 6.0 + 0.6 * radius, 6.0 + 0.8 * radius) == color_of(courtier)
+    tab.click("Lift the {courtier.title} off the map")
+  }
 }
 
 test "each coin shows whether the map explains it" {
@@ -56,6 +69,27 @@ test "rings mark where the chosen circle could still be" {
   tab.click(css("button.seat", showing: "Bishop"))
   expect color_on_chart(tab, 6.17, 2.17) == bishop_purple
   expect color_on_chart(tab, 7.17, 2.17) == bare_paper
+}
+
+// Each court has its link, a trial of every height that it can give, and its ideals.
+const sounded_courts: List<(Text, List<(Int, Int)>, List<(Int, Int)>)> = [
+  ("/", [(12, 0), (3, 5), (6, 8)], [(4, 6), (7, 10), (11, 10)]),
+  (
+    "/?realm=empire&court=3",
+    [(2, 5), (0, 10), (2, 8), (8, 7), (8, 9)],
+    [(4, 9), (10, 11), (10, 7), (6, 6), (9, 8), (2, 10)],
+  ),
+]
+
+test "each courtier's true place keeps its ring" {
+  (link, trials, ideals) = sounded_courts[each(0..2)]
+  tab = open_tab(link)
+  for (tax, festivals) in trials { pick(tab, tax, festivals) }
+  for seat, (tax, festivals) in ideals {
+    courtier = Courtier.all[seat]
+    tab.click(css("button.seat", showing: courtier.title))
+    expect color_on_chart(tab, F64(tax) + 0.17, F64(festivals) + 0.17) == color_of(courtier)
+  }
 }
 
 test "a token is dragged with any tool, at no cost, and off the chart to lift it" {

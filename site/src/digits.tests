@@ -131,3 +131,23 @@ test "each lamp on the gauge has its notch on it, and the lit one has the throne
 
   expect read_lamp(tab, 0, false) == 0
 }
+
+// A line across the middle of a numeral passes through each of its strokes, and misses the serifs.
+test "each shield has its own decree's numeral" {
+  var saved = Saved {}
+  saved.sketch.draft = [at(7, 2), at(3, 3), at(5, 9)]
+  tab = open_empire(saved)
+  wait(50ms)
+  scale = tab.bounding_box(chart()).width / 740.0
+  for position, decree in saved.sketch.draft {
+    (x, y) = pixel(tab, F64(decree.tax), F64(decree.festivals))
+    is_inked =
+      List.filled_by(57, i => tab.color_at(chart(), x + (F64(i) / 2.0 - 14.0) * scale, y).g < 128)
+    var strokes = 0
+    for i in 1..is_inked.size {
+      if is_inked[i] and not is_inked[i - 1] { strokes += 1 }
+    }
+
+    expect strokes == position + 1
+  }
+}

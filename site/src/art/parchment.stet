@@ -14,6 +14,7 @@ const bottom = 640.0
 // The ruled field reaches this far past the outermost points.
 const margin = 27.0
 const field_size = step * F64(last_step) + 2.0 * margin
+const label_gap = 47.0
 
 pub const paper = "#f4e9cf"
 pub const ink = "#33261c"
@@ -80,8 +81,16 @@ fn draw_field(pen: Pen) {
 }
 
 fn draw_labels(pen: Pen, point: Point, aim: Point?) {
-  draw_label(pen, point.tax_percent(), x_of(point), bottom + 47.0, aim?.tax == point.tax)
-  draw_label(pen, point.festivals, left - 47.0, y_of(point), aim?.festivals == point.festivals)
+  // A tax is written under its column, and a number of days beside its row.
+  claim before draw_label(_, number, x, y, _) {
+    (number == 5 * point.tax and identical((x, y), (x_of(point), bottom + label_gap)))
+      or (number == point.festivals and identical((x, y), (left - label_gap, y_of(point))))
+  }
+
+  claim draw_label.calls.size == 2
+
+  draw_label(pen, point.tax_percent(), x_of(point), bottom + label_gap, aim?.tax == point.tax)
+  draw_label(pen, point.festivals, left - label_gap, y_of(point), aim?.festivals == point.festivals)
 }
 
 fn draw_label(pen: Pen, number: Int, x: F64, y: F64, is_aimed_at: Bool) {
