@@ -40,7 +40,7 @@ pub fn float(decree: Point) {
   if outcome is :floated | :recalled {
     @decrees_heard += 1
     succession.save()
-    sound.play_height(@reign.latest_trial?.height else 0)
+    sound.play_height(@reign.latest_trial?.height else panic("a trial was just heard"))
   }
 
   @news = match (outcome, @reign.latest_trial) {

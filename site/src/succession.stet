@@ -41,7 +41,7 @@ pub fn catch_up() -> Standing {
 }
 
 pub fn write_in_annals() {
-  verdict = judge(game.play) else return
+  verdict = judge(game.play) else panic("the reign has just been proclaimed")
   realm = game.reign.realm
   @annals.change(it => it.add(realm, verdict.crowns()))
 }

@@ -94,7 +94,7 @@ fn draw_mark(pen: Pen, scene: ChartScene, mark: Mark) {
   (origin, scale) = mark.placement()
   match mark.emblem {
     :token(courtier) => {
-      mood = scene.moods.get(courtier.seat()) else return
+      mood = scene.moods[courtier.seat()]
       if mark.is_aside { ring(pen, x, y, 23.0, color_of(courtier), 6.0) }
       placed(pen, origin.x, origin.y, scale: scale, () => draw_token(pen, courtier, mood))
     }
