@@ -54,13 +54,14 @@ These are proved of every handler and task on the page, by the claims in site/sr
 - A reign goes in the records only after a proclamation that was accepted.
 - The page deals a court only to build the saved reign. It floats or proclaims a decree only to do that, or in game.stet's own two moves, so no view can try one on a copy.
 
-Two more are in site/src/art. The number that's written on a coin is its trial's height, and each number on the gauge is written level with its own notch, with the throne's height among them.
+Three more are in site/src/art. The number that's written on a coin is its trial's height. Each number on the gauge is written level with its own notch, with the throne's height among them. A label on the chart's axes is put under its own column, or beside its own row.
 
 ### Where the proofs stop
 
 - They're about one version of the dealer. That it deals what it always has is only tested.
 - They end at the save's JSON, and say nothing of the browser's storage. If two tabs save within a few milliseconds, one move may be lost.
 - The page's claims say which functions may call which. They can't see what a var holds, or that it's a click that sets a view going. So it's only tested that the reign in play is the one that's saved, which every page test checks after each event. Finding the court in play and another tab's move is only tested too.
+- What the page hands to a rule is only tested, such as the realm that a reign is recorded under, or the trials that the rings go by. So is the warning in the dialog of realms, and that a link asks again after catching up.
 - No claim says what a view shows, or what a number looks like once it's painted.
 - They take Stet's libraries on trust, and its model of a page, which is experimental. They suppose that memory doesn't run out.
 
@@ -72,10 +73,12 @@ Page tests play the game by pointer, touch and keys, with interrupted gestures a
 - That tabs agree. Two take turns and reload against a plain model, and one that missed another's save has to catch up.
 - That only the total is shown. Two courts that give the same heights have the same words and the same sampled pixels, until the proclamation.
 - The rules for pointing, above. The pointer is compared with the painted pixels on crowded charts, in four windows, and all the way round a shield's edge. Every portrait's and shield's place is tried against every dot's center.
-- The painted digits, which are read back by their shapes: 0 to 4 on each look of coin and on the lit lamp, and 0 to 6 on the gauge's other lamps.
+- That a double click or tap leaves the reign as one press would, on the chart, the crosses and the dialogs' buttons, and that no dialog opens with the focus on something that changes it.
+- That the throne and the chart fit together on eleven sizes of screen, either way up.
+- The painted digits, which are read back by their shapes: 0 to 4 on each look of coin and on the lit lamp, and 0 to 6 on the gauge's other lamps. The shields' numerals are read by their strokes.
 - That the courts are fun, as below, and that a reload keeps the same portrait on top.
 
-The characters, the shields' numerals and the chart's labels were checked only by eye. The sounds are played in the tests, but nobody has listened to them.
+The characters, and how the chart's labels look, were checked only by eye. The sounds are played in the tests, but nobody has listened to them.
 
 ## Choices where the brief is silent
 
@@ -84,8 +87,8 @@ The characters, the shields' numerals and the chart's labels were checked only b
 - The dealer looks for a court in which no two ideals are the same, and which needs all three decrees (two, in a barony). After 200 tries it takes any that can be won.
 - A map is true if it gives the right height at every point.
 - The throne is at no notches before the first trial. It stays at the last decree's height even after a loss, when it's the monarch who goes in the moat.
-- One reign is saved at a time, and all tabs share it. A tab that missed another's move catches up when it's next played, says so, and drops the move or the choice of realm that was made on the old reign. A link asks again. An abandoned reign isn't counted as a loss.
-- A court follows from its realm and number, so the secret isn't safe from someone who runs the dealer, or who plays the same court twice. A change to the dealer would change the courts of saved reigns and old links, so the tests refuse one.
+- One reign is saved at a time, and all tabs share it. A tab that missed another's move catches up when it's next played, says so, and drops the move or the choice of realm that was made on the old reign. A link asks again. An abandoned reign isn't counted as a loss, and a link replaces a finished one without asking.
+- A court follows from its realm and number, so the secret isn't safe from someone who runs the dealer, or who plays the same court twice, which counts in the records again. A change to the dealer would change the courts of saved reigns and old links, so the tests refuse one.
 
 ## The code
 
