@@ -15,6 +15,18 @@ It's written in Stet, whose pages are experimental, and it has been tried only i
     stet prove          # proves the claims
     stet release        # writes the site to site/dist
 
+## The Vizier
+
+"Ask the Vizier", or V, gets an audience, from the first trial until the proclamation. He reasons only from the trials. A court *fits* if each courtier is on a dot off the rim, shared or not, and every trial gets its height.
+
+- **The map.** He names the first courtier who's off the map, or whom no fitting court has where they're drawn while everyone above stays as drawn. He gives the nearest dot where they could be, measured from where they're drawn or else from the middle. Ties go to the lower tax, and then to fewer days. With nobody to name, the map fits.
+- **The doubt.** A dot is in doubt if two fitting courts give it different heights. He counts and marks those. If there are none and the map fits, it's true.
+- **The decrees,** if three are drafted. He names each courtier whom some fitting court leaves out. If there's nobody, they're safe.
+
+An audience counts as one trial toward par, and uses none up. It's free if the trials, the map and the draft are as he last saw them, and otherwise his report is shown as out of date. The report stays until the next audience or the proclamation, and a dot loses its mark once it's tried. If the reckoning is too long, he says that he can't tell yet, charges nothing and leaves the last report.
+
+These must always hold: he's never wrong, he never peeks at the court, and asking him changes no trial, height, circle or decree.
+
 ## Pointing at the chart
 
 A portrait or a shield that would hide something on its dot is drawn small, beside it.
