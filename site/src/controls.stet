@@ -4,11 +4,9 @@ import ./art/parchment { spot_at }
 import ./ceremony
 import ./double_press
 import ./game
-import ./rules/chart { Point }
+import ./rules/chart { Point, middle }
 import ./rules/realm { Courtier }
 import ./rules/sketch { Sketch }
-
-const middle = Point { tax: 6, festivals: 6 }
 
 // What a click on the chart does.
 pub table Tool | title: Str {

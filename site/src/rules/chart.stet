@@ -17,6 +17,7 @@ Point is Json
 pub type Width = Int where 1 <= it <= last_step
 pub data Circle { center: Point, width: Width }
 
+pub const middle = Point { tax: 6, festivals: 6 }
 pub const all_points: List<Point> = list_points()
 
 fn list_points() -> List<Point> {

@@ -2,3 +2,19 @@
 import ./chart { Point, Step }
 
 pub fn at(tax: Step, festivals: Step) -> Point { Point { tax, festivals } }
+
+// Each of the taxes with each number of days. The taxes are in percent, as a player sees them.
+pub fn grid_of(taxes: [Int], days: [Step]) -> List<Point> {
+  taxes.flat_map(tax => days.map(festivals => at(tax / 5, festivals)))
+}
+
+pub fn dots(pairs: [(Int, Step)]) -> List<Point> { pairs.map(pair => at(pair.0 / 5, pair.1)) }
+
+pub const twenty_trials: List<Point> = grid_of([10, 20, 30, 40, 50], [2, 5, 8, 11])
+pub const thirty_six_trials: List<Point> = grid_of([5, 15, 25, 35, 45, 55], [1, 3, 5, 7, 9, 11])
+
+// These are in doubt after the twenty trials, in Barony no. 1.
+pub const seventeen_doubts: List<Point> = dots([
+  (20, 9), (20, 12), (25, 8), (30, 7), (35, 7), (40, 7), (40, 9), (40, 10), (45, 7), (45, 8),
+  (45, 12), (50, 7), (50, 9), (50, 12), (55, 6), (60, 7), (60, 12),
+])
