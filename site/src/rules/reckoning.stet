@@ -102,6 +102,7 @@ pub fn Courts.with_height(take self, decree: Point, least: Int, most: Int) -> Co
     result.has(court) == ((old self).has(court) and least <= height_in(court, decree) <= most)
   }
 
+  // This goes first so that it's settled first, which shortens the search.
   @clues.insert(0, Clue(decree, least, most))
   self
 }
@@ -179,14 +180,14 @@ fn search(take places: List<Places>, clues: [Clue], edit patience: Patience) -> 
 // way, and rules out no place as yet.
 type Bearing = broken | kept | narrowed | open(Int)
 
-// An open result has the position of the clue with the fewest courtiers to spare.
+// An open result has the position of the first clue with the fewest courtiers to spare.
 fn narrow_by_all(edit places: List<Places>, clues: [Clue]) -> Bearing {
   var bearing = Bearing.kept, fewest_spare = Int.max_value()
   for position, clue in clues {
     match narrow(edit places, clue) {
       :broken => return :broken
       :narrowed => bearing = :narrowed
-      :open(spare) if bearing != :narrowed and spare <= fewest_spare =>
+      :open(spare) if bearing != :narrowed and spare < fewest_spare =>
         (bearing, fewest_spare) = (:open(position), spare)
       else => {}
     }
