@@ -1,13 +1,23 @@
-// All that the player has done in one game: the reign, and their own map and draft. Every move goes
-// through here, so the two can't get out of step.
+// All that the player has done in one game: the reign, their own map and draft, and their audiences
+// with the Vizier. Every move goes through here, so these can't get out of step.
 import ./chart { Point }
+import ./counsel { Audience, Counsel }
 import ./court { decree_count }
 import ./realm { Courtier }
 import ./reign { Floated, Reign }
 import ./sketch { Sketch }
+import ./vizier { Brief, advise }
 
-pub type Play { pub readonly reign: Reign, pub readonly sketch: Sketch }
+// `repeated` is for asking again with nothing changed. Only `reported` costs anything.
+pub type Consulted = reported | repeated | cannot_tell | refused
+
+pub type Play {
+  pub readonly reign: Reign,
+  pub readonly sketch: Sketch,
+  pub readonly counsel: Counsel,
+}
   claim belong_together(@reign, @sketch)
+  claim not @reign.is_over() or @counsel.latest is none
 
 // The draft is what was proclaimed, since a save keeps only the draft. And nobody is on the map who
 // isn't at court, since their circle would spoil it unseen.
@@ -16,18 +26,24 @@ pub spec fn belong_together(reign: Reign, sketch: Sketch) -> Bool {
     and (every courtier, _ in sketch.ideals { courtier.seat() < reign.realm.seats })
 }
 
-pub fn Play.new(take reign: Reign, take sketch: Sketch) -> Play {
+pub fn Play.new(
+  take reign: Reign,
+  take sketch: Sketch,
+  take counsel: Counsel = Counsel {},
+) -> Play {
   proved require belong_together(reign, sketch)
+  proved require not reign.is_over() or counsel.latest is none
   claim identical(result.reign, reign) and identical(result.sketch, sketch)
+  claim identical(result.counsel, counsel)
 
-  Play { reign, sketch }
+  Play { reign, sketch, counsel }
 }
 
 pub fn Play.float(edit self, decree: Point) -> Floated {
   spec before = old @reign
   spec is_new = every trial in before.trials { trial.decree != decree }
   claim @has_court_of(old self) and identical(@sketch, old @sketch)
-  claim @reign.proclaimed == before.proclaimed
+  claim @reign.proclaimed == before.proclaimed and identical(@counsel, old @counsel)
   claim (result == :floated) == (not before.is_over() and is_new and before.trials_left() > 0)
   claim (result == :recalled) == (not before.is_over() and not is_new)
   claim match result {
@@ -44,6 +60,7 @@ pub fn Play.float(edit self, decree: Point) -> Floated {
 // The map is part of the verdict, so it can't be touched up afterward.
 pub fn Play.place(edit self, courtier: Courtier, ideal: Point?) {
   claim identical(@reign, old @reign) and @sketch.draft == old @sketch.draft
+  claim identical(@counsel, old @counsel)
   claim if @reign.is_over() or courtier.seat() >= @reign.realm.seats {
     identical(self, old self)
   } else {
@@ -62,6 +79,7 @@ pub fn Play.place(edit self, courtier: Courtier, ideal: Point?) {
 pub fn Play.toggle_decree(edit self, decree: Point) -> Bool {
   spec was_drafted = (old @sketch.draft).has(decree)
   claim identical(@reign, old @reign) and identical(@sketch.ideals, old @sketch.ideals)
+  claim identical(@counsel, old @counsel)
   claim result == (not @reign.is_over() and (was_drafted or old @sketch.draft.size < decree_count))
   claim if result { @sketch.draft.has(decree) != was_drafted } else { identical(self, old self) }
   claim every other: Point {
@@ -74,19 +92,75 @@ pub fn Play.toggle_decree(edit self, decree: Point) -> Bool {
 // It returns false if the reign is over, or if the draft isn't full.
 pub fn Play.proclaim(edit self) -> Bool {
   claim @has_court_of(old self) and identical(@sketch, old @sketch)
-  claim @reign.trials == old @reign.trials
+  claim @reign.trials == old @reign.trials and @counsel.audiences == old @counsel.audiences
   claim result == (not old @reign.is_over() and @sketch.draft.size == decree_count)
   claim if result { @reign.proclaimed == @sketch.draft } else { identical(self, old self) }
 
-  @reign.proclaim(@sketch.draft)
+  if not @reign.proclaim(@sketch.draft) { return false }
+  @counsel.latest = none
+  true
 }
+
+pub fn Play.can_consult(self) -> Bool { not @reign.trials.is_empty() and not @reign.is_over() }
+
+// Whether the Vizier's latest report is about the trials, the map and the draft as they are.
+pub fn Play.is_report_current(self) -> Bool {
+  @counsel.latest is some(audience) and audience.saw(@reign.trials, @sketch)
+}
+
+pub fn Play.brief(self) -> Brief {
+  Brief { realm: @reign.realm, trials: @reign.trials, sketch: @sketch }
+}
+
+// Only a count that was edited by hand can reach its limit.
+pub fn Play.consult(edit self) -> Consulted {
+  claim identical(@reign, old @reign) and identical(@sketch, old @sketch)
+  claim (result == :refused) == (@reign.trials.is_empty() or @reign.is_over())
+  claim (result == :repeated) == (result != :refused and (old self).is_report_current())
+  claim if result == :cannot_tell { advise(@brief()) is none }
+  claim if result == :reported {
+    @counsel.audiences == min(old @counsel.audiences + 1, u32.max_value())
+      and @counsel.latest?.report == advise(@brief())
+      and @is_report_current()
+  } else {
+    identical(self, old self)
+  }
+
+  if not @can_consult() { return :refused }
+  if @is_report_current() { return :repeated }
+  report = advise(@brief()) else return :cannot_tell
+  @counsel.latest = Audience { trial_count: @reign.trials.size, sketch: @sketch, report }
+  if @counsel.audiences < u32.max_value() { @counsel.audiences += 1 }
+  :reported
+}
+
+// A dot that the Vizier had in doubt keeps its mark until it's tried.
+pub fn Play.marked_dots(self) -> List<Point> {
+  claim every point: Point {
+    result.has(point)
+      == (@counsel.latest is some(audience)
+        and audience.report.doubts.has(point)
+        and (every trial in @reign.trials { trial.decree != point }))
+  }
+
+  audience = @counsel.latest else return []
+  audience.report.doubts.filter(point => @reign.trial_at(point) is none)
+}
+
+pub fn Play.count_toward_par(self) -> Int { @reign.trials.size + @counsel.audiences }
 
 // An unfinished reign has work in it unless beginning its court afresh would give it all back.
 pub fn Play.has_work_to_lose(self) -> Bool {
-  spec afresh = Play { reign: Reign(@reign.realm, @reign.number), sketch: Sketch {} }
+  spec afresh = Play {
+    reign: Reign(@reign.realm, @reign.number),
+    sketch: Sketch {},
+    counsel: Counsel {},
+  }
+
   claim result == (not @reign.is_over() and self != afresh)
 
-  not @reign.is_over() and (not @reign.trials.is_empty() or @sketch != Sketch {})
+  not @reign.is_over()
+    and (not @reign.trials.is_empty() or @sketch != Sketch {} or @counsel != Counsel {})
 }
 
 // A reign's realm and number settle its court.

@@ -1,8 +1,9 @@
-// What's kept between visits. It holds only the player's own moves, so there's no secret to read in
-// it, and no edit to it can make a height false.
+// What's kept between visits. It holds only the player's own moves and what the Vizier told them,
+// so there's no secret to read in it, and no edit to it can make a height false.
 import json { Json }
 
 import ./chart { Point }
+import ./counsel { Counsel }
 import ./court { CourtNumber, decree_count }
 import ./play { Play }
 import ./realm { Realm }
@@ -17,6 +18,7 @@ pub data Saved {
   latest: Point? = none,
   sketch: Sketch = Sketch {},
   is_proclaimed: Bool = false,
+  counsel: Counsel = Counsel {},
 }
 
 Saved is Json
@@ -30,6 +32,7 @@ pub fn Saved.of(play: Play) -> Saved {
     latest: reign.latest_trial?.decree,
     sketch: play.sketch,
     is_proclaimed: reign.is_over(),
+    counsel: play.counsel,
   }
 }
 
@@ -38,11 +41,13 @@ pub fn Saved.restore(self) -> Play {
   claim result.reign.realm == @realm and result.reign.number == @number
   claim never panics
 
-  Play(@restore_reign(), @restore_sketch())
+  reign = @restore_reign()
+  counsel = if reign.is_over() { Counsel { ..@counsel, latest: none } } else { @counsel }
+  Play(reign, @restore_sketch(), counsel: counsel)
 }
 
 // This covers the court, the trials with their order and heights, the latest one, the proclaimed
-// decrees, the map and the draft.
+// decrees, the map, the draft, the audiences and the Vizier's report.
 pub proof fn comes_back_as_it_was(play: Play) { claim Saved.of(play).restore() == play }
 
 pub proof fn reads_back(saved: Saved) { claim json.decode<Saved>(json.encode(saved)) == saved }

@@ -16,7 +16,8 @@ pub fn judge(play: Play) -> Verdict? {
   claim if result is some(verdict) and play.reign.revealed_court() is some(court) {
     verdict.is_won == play.reign.is_won()
       and verdict.is_mapped == is_true_map(play.sketch, court.circles)
-      and verdict.is_within_par == (play.reign.trials.size <= play.reign.realm.par)
+      and verdict.is_within_par
+        == (play.reign.trials.size + play.counsel.audiences <= play.reign.realm.par)
   }
 
   reign = play.reign
@@ -24,7 +25,7 @@ pub fn judge(play: Play) -> Verdict? {
   Verdict {
     is_won: reign.is_won(),
     is_mapped: give_same_heights(play.sketch.circles(), court.circles),
-    is_within_par: reign.trials.size <= reign.realm.par,
+    is_within_par: play.count_toward_par() <= reign.realm.par,
   }
 }
 

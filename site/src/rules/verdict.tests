@@ -28,6 +28,13 @@ test "a win earns a crown, with one more for a true map and one for keeping to p
   expect crowns_for(25, none, winning) == 1
 }
 
+test "an audience counts as a trial toward par" {
+  (trials, crowns) = each((23, 3), (24, 2))
+  var play = played(trials, at(11, 10), winning[..2])
+  expect play.consult() == :reported and play.toggle_decree(winning[2]) and play.proclaim()
+  expect judge(play)?.crowns() == crowns
+}
+
 test "a loss earns nothing, and an unfinished reign isn't judged" {
   expect crowns_for(0, at(11, 10), losing) == 0
   expect crowns_for(0, at(11, 10), []) is none
