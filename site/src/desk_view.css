@@ -18,6 +18,7 @@
 
 .tally b { font-size: 1.2rem }
 .tally span { color: var(--mist) }
+.tally small { display: block; margin-top: 0.2rem; color: var(--mist); line-height: 1; text-align: end }
 
 .seals {
   display: grid;

@@ -8,10 +8,13 @@ import ./game
 import ./roster_view { Roster }
 import ./rules/sketch { fit }
 import ./verdict_view { Judgment, WhatNext }
+import ./vizier_view { Vizier }
+import ./wording { trials_and_audiences }
 
 pub view Desk() {
   <section class="desk" aria-label="Your desk">
     if ceremony.verdict is some(verdict) { <Judgment verdict={verdict}/> } else { <Tally/> }
+    if not game.reign.is_over() { <Vizier/> }
     <Roster/>
     if not game.reign.is_over() {
       <Tools/>
@@ -74,19 +77,28 @@ view Evidence() {
   }
 }
 
-// There's a seal for each trial, and those within par are gold.
+// There's a seal for each trial, and those within par are gold. Each audience leaves one fewer.
 view Tally() {
   live realm = game.reign.realm
+  live audiences = game.play.counsel.audiences
 
   <div class="tally">
     <p>
       <b id="trials-left">"{game.reign.trials_left().with_noun("trial", "trials")} left"</b>
-      <span id="par">"{game.reign.trials.size} used, par {@realm.par}"</span>
+      <span id="par">
+        "{game.play.count_toward_par()} {if @audiences == 0 { "used" } else { "counted" }}, par {@realm.par}"
+      </span>
     </p>
     <div class="seals" aria-hidden="true">
       for i in 0..@realm.trial_limit {
-        <i class.within-par={i < @realm.par} class.spent={i < game.reign.trials.size}></i>
+        <i
+          class.within-par={i + @audiences < @realm.par}
+          class.spent={i < game.reign.trials.size}
+        ></i>
       }
     </div>
+    if @audiences > 0 {
+      <small id="counted">{trials_and_audiences(game.play)}</small>
+    }
   </div>
 }

@@ -71,7 +71,7 @@ test "a double click strikes out one decree, and not the one that moves up into 
 
 // Each has the clicks that lead to it, and selects all the controls that are then tried.
 const screens: List<(List<Text>, Text)> = [
-  (["Try"], "#chart"),
+  (["Try"], "#chart, .vizier button"),
   (["Map"], "#chart, .roster .icon"),
   (["Decree"], "#chart, .desk .draft button, .desk .primary"),
   (["Try", "How to rule"], "dialog button"),

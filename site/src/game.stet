@@ -1,7 +1,9 @@
 // The state of the game that's being played, and the moves that change it.
 import ./rules/chart { Point }
+import ./rules/play { Consulted }
 import ./rules/realm { Courtier }
 import ./rules/reign { Trial }
+import ./rules/vizier { Brief }
 import ./sound
 import ./succession
 
@@ -16,6 +18,10 @@ pub var news = invitation
 
 // This goes up whenever the court hears a decree, so that the throne can stir.
 pub var decrees_heard = 0
+
+// The last question that was too long for the Vizier, which he needn't try again.
+var stumped_by: Brief? = none
+pub live is_vizier_stumped = @stumped_by == @play.brief()
 
 pub live courtiers = @reign.realm.courtiers()
 
@@ -76,6 +82,19 @@ pub fn toggle_decree(decree: Point) {
   }
 
   succession.save()
+}
+
+pub fn consult() {
+  if succession.catch_up() == :overtaken or @reign.is_over() { return }
+  outcome = if @is_vizier_stumped { Consulted.cannot_tell } else { @play.consult() }
+  if outcome == :reported { succession.save() }
+  if outcome == :cannot_tell { @stumped_by = @play.brief() }
+  @news = match outcome {
+    :reported => "The Vizier bows, and gives his report."
+    :repeated => "The Vizier has nothing to add, so that was free."
+    :cannot_tell => "The Vizier can’t tell yet, and charges nothing. Spread out a few more trials."
+    :refused => "The Vizier needs a trial to reason from."
+  }
 }
 
 pub fn proclaim() -> Bool {

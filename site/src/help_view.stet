@@ -32,6 +32,17 @@ pub view Help(on.close) {
     <p>
       "A win earns a crown. A true map earns a second, and keeping your trials to par earns a third."
     </p>
+    <p>
+      <b>"The Vizier "</b>
+      "knows only what your trials prove, and is never wrong. Once you’ve made a trial, ask him. He names "
+      "the first courtier who’s missing from your map or can’t be where you drew, and a dot where they "
+      "could be. He puts a ? on each dot whose height is still in doubt. With three decrees drafted, he "
+      "says whether they’re safe."
+    </p>
+    <p>
+      "Each audience counts as one trial toward par, but uses none up. It’s free if your trials, map and "
+      "decrees are as he last saw them, or if the reckoning is too long and he can’t tell yet."
+    </p>
     <details>
       <summary>"Keyboard"</summary>
       <p>

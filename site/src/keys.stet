@@ -5,9 +5,11 @@ import ./controls { Tool }
 import ./game
 import ./rules/realm { Courtier }
 
-pub type Shortcut = tool(Tool) | courtier(Courtier)
+pub type Shortcut = tool(Tool) | vizier | courtier(Courtier)
 
-pub live commands = tool_commands() + game.courtiers.map(courtier_command)
+const vizier_command = Command { id: Shortcut.vizier, label: "Ask the Vizier", keys: "v" }
+
+pub live commands = tool_commands() + [vizier_command] + game.courtiers.map(courtier_command)
 
 var listener = shortcuts.Listener()
 
@@ -31,6 +33,7 @@ pub fn press(event: KeyEvent) {
   shortcut = @listener.press(event, @commands) else return
   match shortcut {
     :tool(tool) => controls.use_tool(tool)
+    :vizier => game.consult()
     :courtier(courtier) => controls.choose(courtier)
   }
 

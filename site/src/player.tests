@@ -1,9 +1,19 @@
 // Steps that the page tests share.
-import test_tabs { BrowserTab, TestColor, css, open_tab, wait }
+import json
+import test_tabs { BrowserTab, TestColor, css, open_blank_tab, open_tab, wait }
+
+import ./rules/saved { Saved }
 
 // In this court the Jester is at (4, 6) with radius 4, the Duchess at (7, 10) with radius 3.5, and
 // the Bishop at (11, 10) with radius 3. Points are in steps, so a tax of 4 is 20%.
 pub fn open_first_barony() -> BrowserTab { open_tab("/") }
+
+pub fn open_saved(saved: Saved) -> BrowserTab {
+  tab = open_blank_tab()
+  tab.store(:local, "reign", json.encode(saved))
+  tab.visit("/")
+  tab
+}
 
 pub fn chart() -> Text { css("#chart") }
 

@@ -13,6 +13,8 @@ fn play_barony(number: Int) -> BrowserTab {
   for (tax, festivals) in [(6, 8), (12, 0), (3, 5)] { pick(tab, tax, festivals) }
   place(tab, "Jester", 4, 6)
   draft(tab, [(6, 8), (0, 0), (11, 7)])
+  tab.click("Ask the Vizier")
+  expect tab.count(css(".report p")) == 3
   tab
 }
 

@@ -9,6 +9,7 @@ import ./game
 import ./rules/court { CourtNumber }
 import ./rules/realm { Realm }
 import ./succession
+import ./wording { trials_and_audiences }
 
 // The text says how the reign went, and nothing about where anyone was.
 pub action copy_link() {
@@ -26,7 +27,7 @@ pub action copy_link() {
 fn boast() -> Text {
   verdict = ceremony.verdict else return ""
   prize = if verdict.is_won { "👑".repeat(verdict.crowns()) } else { "🐊" }
-  ": {prize} after {game.reign.trials.size.with_noun("trial", "trials")}"
+  ": {prize} after {trials_and_audiences(game.play)}"
 }
 
 // The link leaves the address once it's read, or a reload would drag the player back to its court.

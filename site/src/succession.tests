@@ -73,6 +73,7 @@ test "a reign that was saved long ago comes back with its heights, its map and i
   )
   tab.visit("/")
   expect text_of(tab, "#court, #trials-left") == "Duchy no. 77 | 41 trials left"
+  expect text_of(tab, "#par, #counted, .report") == "3 used, par 30"
   expect tab.name_of(css("#hall")) == "The throne stands at notch 2 of 4."
   for (tax, festivals, height) in [(3, 10, 2), (1, 4, 1), (12, 0, 0)] {
     aim_at(tab, tax, festivals)

@@ -6,6 +6,7 @@ import ./rules/realm { Realm }
 import ./rules/verdict { Verdict }
 import ./sharing
 import ./succession
+import ./wording { trials_and_audiences }
 
 pub view Judgment(verdict: Verdict) {
   <div class="verdict" class.lost={not verdict.is_won}>
@@ -19,7 +20,7 @@ pub view Judgment(verdict: Verdict) {
         if verdict.is_mapped { "Your map was true" } else { "Your map was not true" }
       </Crown>
       <Crown is_earned={verdict.is_won and verdict.is_within_par}>
-        "{game.reign.trials.size.with_noun("trial", "trials")}, with par at {game.reign.realm.par}"
+        "{trials_and_audiences(game.play)}, with par at {game.reign.realm.par}"
       </Crown>
     </ul>
   </div>

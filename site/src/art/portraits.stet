@@ -1,12 +1,14 @@
-// The courtiers, from the chest up. The origin is the middle of the face.
+// The courtiers and the Vizier, from the chest up. The origin is the middle of the face.
 import browser
 
 import ../rules/realm { Courtier }
-import ./pen { Pen, disc, shape, stroke }
+import ./pen { Pen, disc, ring, shape, stroke }
 import ./throne { gold, outline }
 
 // A courtier keeps a mask on for as long as their opinion is secret.
 pub type Mood = masked | waiting | pleased | angry
+
+pub const vizier_color = "#c9ee4f"
 
 pub table color_of(courtier: Courtier) -> Literal {
   :jester     => "#e8722a"
@@ -39,6 +41,20 @@ pub fn draw_portrait(pen: Pen, courtier: Courtier, mood: Mood) {
 
   draw_hat(pen, courtier, color)
   draw_expression(pen, mood)
+}
+
+// He has no opinion to hide, and so no mask.
+pub fn draw_vizier(pen: Pen) {
+  shape(pen, "M-24 38 Q-26 14 -8 12 H8 Q26 14 24 38 z", vizier_color)
+  disc(pen, 0.0, 0.0, 14.0, "#cf9668")
+  shape(pen, "M-13 3 Q0 10 13 3 Q11 19 0 29 Q-11 19 -13 3 z", "#4a4458")
+  stroke(pen, "M-11 6 Q-5 10 0 5 Q5 10 11 6", "#e9e6f2", 2.5)
+  shape(pen, "M-14 -6 Q-28 -20 -13 -28 Q0 -34 13 -28 Q28 -20 14 -6 Q0 -13 -14 -6 z", "#fff8ea")
+  stroke(pen, "M-18 -14 Q-2 -16 11 -28 M18 -14 Q2 -16 -11 -28", "#d3c4a0", 1.5)
+  shape(pen, "M0 -20 Q-6 -32 5 -39 Q7 -28 0 -20 z", vizier_color)
+  disc(pen, 0.0, -18.0, 4.0, gold)
+  stroke(pen, "M-5.5 -1 v1 M5.5 -1 v1 M-9 -4.5 h6", outline, 2.0)
+  ring(pen, 5.5, -0.5, 4.5, gold, 1.5)
 }
 
 fn draw_hat(pen: Pen, courtier: Courtier, color: Str) {

@@ -1,0 +1,39 @@
+.vizier {
+  padding: 0.45rem;
+  border-radius: var(--radius);
+  background: var(--night);
+}
+
+.summons {
+  display: grid;
+  grid-template-columns: auto minmax(0, 1fr);
+  align-items: center;
+  gap: 0.1rem 0.6rem;
+}
+
+canvas {
+  grid-row: span 2;
+  width: 3.2rem;
+  height: 3.2rem;
+  border-radius: 0.35rem;
+  background: #3a3260;
+}
+
+button { font-size: 1rem; font-weight: 700 }
+small { color: var(--mist); font-size: 0.82rem; line-height: 1.2; text-align: center }
+
+.report {
+  display: grid;
+  gap: 0.2rem;
+  margin-top: 0.45rem;
+  padding-inline-start: 0.5rem;
+  border-inline-start: 3px solid var(--gold);
+  font-size: 0.95rem;
+  line-height: 1.2;
+}
+
+.report b { color: var(--gold) }
+.report p { margin: 0 }
+
+.stale { border-inline-start: 3px dotted var(--mist); color: var(--mist) }
+.stale b { color: #ffb3a8 }
