@@ -15,6 +15,7 @@ live scene = ChartScene {
   latest: ceremony.standing?.decree,
   sketch: controls.drawn_sketch,
   guesses: guesses(),
+  doubts: game.play.marked_dots(),
   remedy: ceremony.remedy,
   placing: controls.placing,
   aim: controls.aim,
@@ -32,6 +33,7 @@ fn guesses() -> Map<Courtier, Point> {
 fn read_out(point: Point) -> Text {
   var words = "{point.describe()}."
   if game.reign.trial_at(point) is some(trial) { words += " Height {trial.height}." }
+  if @scene.doubts.has(point) { words += " Marked as in doubt." }
   titles = @scene.sketch.courtiers_at(point).map(courtier => courtier.title)
   source = if ceremony.truth is none { "On your map" } else { "It pleases" }
   if not titles.is_empty() { words += " {source}: {titles.join(", ")}." }

@@ -108,6 +108,13 @@ test "each coin has its trial's height on it, whatever the map makes of it" {
   for height, point in by_height { expect read_coin(tab, point) == height }
 }
 
+test "the Vizier's marks hide no height, even when they're all round it" {
+  set_time_limit(120s)
+  tab = open_empire(Saved { trials: by_height })
+  tab.click("Ask the Vizier")
+  for height, point in by_height { expect read_coin(tab, point) == height }
+}
+
 // The gauge is 70 units left of the room's middle, and its lamps are spaced as in hall_view.tests.
 // The lit one is larger, and 3 units farther out.
 fn read_lamp(tab: BrowserTab, notch: Int, is_lit: Bool) -> Int {

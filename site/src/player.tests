@@ -2,6 +2,7 @@
 import json
 import test_tabs { BrowserTab, TestColor, css, open_blank_tab, open_tab, wait }
 
+import ./rules/chart as grid { Point, all_points }
 import ./rules/saved { Saved }
 
 // In this court the Jester is at (4, 6) with radius 4, the Duchess at (7, 10) with radius 3.5, and
@@ -53,6 +54,18 @@ pub fn color_on_chart(tab: BrowserTab, tax: F64, festivals: F64) -> Text {
   wait(50ms)
   (x, y) = pixel(tab, tax, festivals)
   hex(tab.color_at(chart(), x, y))
+}
+
+// The dots that have the Vizier's mark, in its middle or stepped aside, by tax and then by days.
+pub fn marked_dots(tab: BrowserTab) -> List<Point> {
+  wait(50ms)
+  scale = tab.bounding_box(chart()).width / 740.0
+  all_points.sorted_by(dot => (dot.tax, dot.festivals)).filter(dot => {
+    (x, y) = (104.0 + 50.0 * F64(dot.tax), 640.0 - 50.0 * F64(dot.festivals))
+    [(-7.5, 6.0), (9.5, 19.0)].any(((right, down)) => {
+      hex(tab.color_at(chart(), (x + right) * scale, (y + down) * scale)) == "#c9ee4f"
+    })
+  })
 }
 
 pub fn hex(color: TestColor) -> Text { "#{color.r.hex(2)}{color.g.hex(2)}{color.b.hex(2)}" }

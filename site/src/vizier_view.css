@@ -35,5 +35,17 @@ small { color: var(--mist); font-size: 0.82rem; line-height: 1.2; text-align: ce
 .report b { color: var(--gold) }
 .report p { margin: 0 }
 
+/* This is the key to his marks on the chart. */
+.marked::before {
+  content: "?" / "";
+  display: inline-block;
+  width: 1rem;
+  margin-inline-end: 0.4rem;
+  background: var(--mark);
+  color: var(--night);
+  font: 700 0.85rem / 1rem system-ui, sans-serif;
+  text-align: center;
+}
+
 .stale { border-inline-start: 3px dotted var(--mist); color: var(--mist) }
 .stale b { color: #ffb3a8 }

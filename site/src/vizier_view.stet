@@ -2,7 +2,7 @@
 import browser
 
 import ./art/pen { Frame, begin_picture, placed }
-import ./art/portraits { draw_vizier }
+import ./art/portraits { draw_vizier, vizier_color }
 import ./double_press
 import ./game
 import ./rules/counsel { Audience }
@@ -12,11 +12,10 @@ import ./wording { name_all }
 pub view Vizier() {
   live is_current = game.play.is_report_current()
 
-  <section class="vizier" aria-label="The Vizier">
+  <section class="vizier" style.--mark={vizier_color} aria-label="The Vizier">
     <div class="summons">
       <canvas aria-hidden="true" on.mount={paint_face(element)}></canvas>
       <button
-        class="small"
         aria-describedby="price"
         aria-keyshortcuts="v"
         disabled={not game.play.can_consult()}
@@ -41,7 +40,9 @@ pub view Vizier() {
             if @is_current { "His report" } else { "His report is out of date" }
           </b>
           <p>{on_the_map(audience)}</p>
-          <p>{on_the_doubt(audience.report.doubts.size)}</p>
+          <p class.marked={not audience.report.doubts.is_empty()}>
+            {on_the_doubt(audience.report.doubts.size)}
+          </p>
           if audience.report.at_risk is some(at_risk) { <p>{on_the_decrees(at_risk)}</p> }
         </div>
       }
@@ -63,11 +64,8 @@ fn on_the_map(audience: Audience) -> Text {
 }
 
 fn on_the_doubt(count: Int) -> Text {
-  if count == 0 {
-    "No dot is in doubt."
-  } else {
-    "{count.with_noun("dot is", "dots are")} in doubt."
-  }
+  if count == 0 { return "No dot is in doubt." }
+  "{count.with_noun("dot is", "dots are")} in doubt."
 }
 
 fn on_the_decrees(at_risk: [Courtier]) -> Text {

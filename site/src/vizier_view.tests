@@ -1,8 +1,11 @@
 import json
 import test_tabs { BrowserTab, css, open_tab }
 
-import ./player { draft, map_first_barony, open_first_barony, open_saved, pick, place, text_of }
-import ./rules/samples { grid_of, thirty_six_trials, twenty_trials }
+import ./player {
+  aim_at, color_on_chart, draft, map_first_barony, marked_dots, press_along, open_first_barony,
+  open_saved, pick, place, text_of,
+}
+import ./rules/samples { at, grid_of, seventeen_doubts, thirty_six_trials, twenty_trials }
 import ./rules/saved { Saved }
 
 with test_tabs
@@ -44,6 +47,48 @@ test "an audience counts once toward par, and its report goes out of date but st
   expect tally_in(tab) == "15 trials left | 22 counted, par 24 | 21 trials and 1 audience"
 }
 
+test "each dot in doubt is marked until it's tried, through a reload, in every tab and on a phone" {
+  set_time_limit(120s)
+  (tab, phone) = (open_saved(Saved { trials: twenty_trials }), open_tab("/"))
+  phone.resize(340, 700, pixel_ratio: 2.0)
+  expect marked_dots(tab).is_empty()
+  tab.click(ask)
+  for shown in [tab, phone] { expect marked_dots(shown) == seventeen_doubts }
+  aim_at(tab, 7, 7)
+  expect text_of(tab, "#readout") == "35% tax, 7 festival days. Marked as in doubt."
+  aim_at(tab, 7, 6)
+  expect text_of(tab, "#readout") == "35% tax, 6 festival days."
+
+  pick(tab, 7, 7)
+  expect text_of(tab, "#readout") == "35% tax, 7 festival days. Height 2."
+  tab.reload()
+  for shown in [tab, phone] {
+    expect marked_dots(shown) == seventeen_doubts.filter(dot => dot != at(7, 7))
+  }
+}
+
+test "a mark shows on a portrait or a shield, and a press on it means what it did" {
+  tab = open_saved(Saved { trials: twenty_trials })
+  tab.click(ask)
+  place(tab, "Jester", 7, 7)
+  place(tab, "Duchess", 8, 9)
+  draft(tab, [(8, 9), (11, 6)])
+  expect marked_dots(tab) == seventeen_doubts
+
+  press_along(tab, [(11.3, 5.7)])
+  expect text_of(tab, "#news") == "You strike out the decree of 55% tax, 6 festival days."
+  press_along(tab, [(7.3, 6.7), (2.0, 3.0)])
+  expect text_of(tab, ".whereabouts").starts_with("10% tax, 3 days |")
+}
+
+test "a marked dot keeps its ring, and its slice of each circle that it's in" {
+  tab = open_saved(Saved { trials: twenty_trials })
+  tab.click(ask)
+  place(tab, "Duchess", 7, 10)
+  tab.click(css("button.seat", showing: "Bishop"))
+  expect color_on_chart(tab, 8.33, 9.0) == "#dc4d9b" and color_on_chart(tab, 8.48, 9.0) == "#8a5be0"
+}
+
 test "he can't be asked before a trial, and moves nobody" {
   tab = open_first_barony()
   expect tab.is_disabled(ask)
@@ -69,6 +114,7 @@ test "he lets those above stand, and says that his answer depends on them" {
   expect report_in(tab)
     == "The Duchess could be at 15% tax, 6 days, but not where you drew, if the Jester stays put."
       + " | 53 dots are in doubt."
+  expect marked_dots(tab).size == 53
 }
 
 test "he says whom three decrees may leave out, or that they're safe" {
@@ -88,6 +134,7 @@ test "he says whom three decrees may leave out, or that they're safe" {
 }
 
 test "audiences count in the verdict, the shared result and the record" {
+  set_time_limit(120s)
   (asks_again, crowns, spent) =
     each((false, 3, "22 trials and 2 audiences"), (true, 2, "22 trials and 3 audiences"))
   tab = open_saved(Saved { trials: twenty_trials })
@@ -110,19 +157,22 @@ test "audiences count in the verdict, the shared result and the record" {
 }
 
 test "he reckons an empire, and leaves at the proclamation" {
+  set_time_limit(120s)
   tab = open_saved(Saved { realm: :empire, number: 4242, trials: thirty_six_trials })
   tab.click(ask)
   expect report_in(tab) == "The Jester could be at 30% tax, 9 days. | 66 dots are in doubt."
+  expect marked_dots(tab).size == 66
   draft(tab, [(0, 0), (6, 6), (12, 3)])
   tab.click("Proclaim all three")
   tab.click("Proclaim")
   (proclaimed, news) = (saved_in(tab), text_of(tab, "#news"))
   tab.press("v")
-  expect report_in(tab) == "" and not tab.is_visible(ask)
+  expect report_in(tab) == "" and not tab.is_visible(ask) and marked_dots(tab).is_empty()
   expect saved_in(tab) == proclaimed and text_of(tab, "#news") == news
 }
 
 test "V asks him once the trials are spent, and a second tab shares the audience" {
+  set_time_limit(120s)
   tab = open_saved(Saved { trials: thirty_six_trials })
   watching = open_tab("/")
   place(tab, "Jester", 0, 6)

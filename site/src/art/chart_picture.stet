@@ -7,7 +7,9 @@ import ../rules/realm { Courtier }
 import ../rules/reign { Trial }
 import ../rules/sketch { Sketch, circle_for, fit, is_possible }
 import ./chart_layout { Mark, lay_out }
-import ./marks { crimson, draw_coin, draw_shield, draw_sights, draw_slices, draw_star, draw_token }
+import ./marks {
+  crimson, draw_coin, draw_doubt, draw_shield, draw_sights, draw_slices, draw_star, draw_token,
+}
 import ./parchment { clip_to_field, draw_parchment, ink, side, step, x_of, y_of }
 import ./pen { Frame, Pen, begin_picture, disc, placed, ring, write_number }
 import ./portraits { Mood, color_of }
@@ -19,6 +21,7 @@ pub data ChartScene {
   sketch: Sketch,  // This is the player's map until the verdict, and then the true one.
   guesses: Map<Courtier, Point>,  // These are drawn dashed.
   placing: Courtier?,  // This courtier's circle is about to be put down.
+  doubts: List<Point>,  // These have the Vizier's mark, and none of them has been tried.
   remedy: List<Point>,
   aim: Point?,
 }
@@ -38,6 +41,7 @@ pub fn draw_chart(pen: Pen, frame: Frame, scene: ChartScene) {
   }
 
   for mark in lay_out(scene.sketch, scene.trials) { draw_mark(pen, scene, mark) }
+  for point in scene.doubts { at_point(pen, point, () => mark_doubt(pen, scene, point)) }
 
   for decree in scene.remedy { at_point(pen, decree, () => draw_star(pen)) }
   if scene.aim is some(point) { at_point(pen, point, () => draw_sights(pen)) }
@@ -66,14 +70,15 @@ fn radius_of(courtier: Courtier) -> F64 { F64(courtier.width) * step / 2.0 }
 // While a circle is being placed, a ring marks each point where its center could still be.
 fn draw_dot(pen: Pen, scene: ChartScene, point: Point) {
   disc(pen, 0.0, 0.0, 2.5, "#a8936a")
-  draw_slices(pen, scene.sketch.courtiers_at(point), 5.5)
+  is_in_doubt = scene.doubts.has(point)
+  draw_slices(pen, scene.sketch.courtiers_at(point), if is_in_doubt { 18.5 } else { 5.5 })
   courtier = scene.placing else return
   if is_possible(circle_for(courtier, point), scene.trials, scene.moods.size) {
     ring(
       pen,
       0.0,
       0.0,
-      if scene.has_trial_at(point) { 24.0 } else { 12.0 },
+      if is_in_doubt or scene.has_trial_at(point) { 24.0 } else { 12.0 },
       color_of(courtier),
       2.5,
     )
@@ -86,6 +91,16 @@ fn draw_trial(pen: Pen, scene: ChartScene, trial: Trial) {
 
   draw_slices(pen, scene.sketch.courtiers_at(trial.decree), 20.0)
   draw_coin(pen, trial.height, fit(trial, scene.sketch.circles()))
+}
+
+// A token or a shield stays put, since moving it would change what a press means. So it's the
+// Vizier's mark that steps aside, though not out of its own dot's square.
+fn mark_doubt(pen: Pen, scene: ChartScene, point: Point) {
+  if scene.sketch.token_at(point) is none and not scene.sketch.draft.has(point) {
+    draw_doubt(pen)
+  } else {
+    placed(pen, 14.5, 14.5, scale: 0.72, () => draw_doubt(pen))
+  }
 }
 
 // A mark that has stepped aside leaves a ring round its point.

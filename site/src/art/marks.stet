@@ -7,7 +7,7 @@ import ../rules/sketch { Fit }
 import ./outline { Outline, is_on_polygon }
 import ./parchment { Spot, ink, paper }
 import ./pen { Pen, disc, placed, ring, shape, stroke, write, write_number }
-import ./portraits { Mood, color_of, draw_portrait }
+import ./portraits { Mood, color_of, draw_portrait, vizier_color }
 
 pub const crimson = "#9c2230"
 
@@ -88,6 +88,15 @@ pub fn draw_shield(pen: Pen, numeral: Str) {
 // Half of the border lies outside the outline.
 pub fn is_on_shield(x: F64, y: F64) -> Bool {
   is_on_polygon(shield_corners, Spot { x, y }, shield_border / 2.0)
+}
+
+// The Vizier's mark is square, so that it can't be taken for a coin or a ring.
+pub fn draw_doubt(pen: Pen) {
+  tile = "M-13 -13 h26 v26 h-26 z"
+  shape(pen, tile, vizier_color)
+  stroke(pen, tile, ink, 2.5)
+  stroke(pen, "M-5 -4 C-5 -10 5 -10 5 -4 C5 -1 0 -1 0 2", ink, 3.5)
+  disc(pen, 0.0, 7.5, 2.2, ink)
 }
 
 pub fn draw_star(pen: Pen) {
