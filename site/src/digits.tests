@@ -2,10 +2,10 @@
 import json
 import test_tabs { BrowserTab, TestColor, css, open_blank_tab, wait }
 
-import ./player { chart, pick, pixel }
+import ./player { chart, color_on_chart, open_saved, pick, pixel }
 import ./rules/chart as grid { Point }
 import ./rules/realm { Courtier }
-import ./rules/samples { at }
+import ./rules/samples { at, thirty_six_trials }
 import ./rules/saved { Saved }
 
 with test_tabs
@@ -113,6 +113,17 @@ test "the Vizier's marks hide no height, even when they're all round it" {
   tab = open_empire(Saved { trials: by_height })
   tab.click("Ask the Vizier")
   for height, point in by_height { expect read_coin(tab, point) == height }
+}
+
+test "after a loss, a trial that has a star still shows its height" {
+  var saved = Saved { realm: :empire, number: 4242, trials: thirty_six_trials, is_proclaimed: true }
+  saved.sketch.draft = [at(0, 0), at(6, 6), at(12, 3)]
+  tab = open_saved(saved)
+  tab.resize(1280, 900, pixel_ratio: 2.0)
+  expect read_coin(tab, at(9, 3)) == 2
+  expect [(9.0, 3.42), (8.62, 3.12), (9.38, 3.12)].all(
+    tip => color_on_chart(tab, tip.0, tip.1) == "#ffe14d"
+  )
 }
 
 // The gauge is 70 units left of the room's middle, and its lamps are spaced as in hall_view.tests.

@@ -43,7 +43,7 @@ pub fn draw_chart(pen: Pen, frame: Frame, scene: ChartScene) {
   for mark in lay_out(scene.sketch, scene.trials) { draw_mark(pen, scene, mark) }
   for point in scene.doubts { at_point(pen, point, () => mark_doubt(pen, scene, point)) }
 
-  for decree in scene.remedy { at_point(pen, decree, () => draw_star(pen)) }
+  for decree in scene.remedy { at_point(pen, decree, () => draw_remedy(pen, scene, decree)) }
   if scene.aim is some(point) { at_point(pen, point, () => draw_sights(pen)) }
 }
 
@@ -86,10 +86,14 @@ fn draw_dot(pen: Pen, scene: ChartScene, point: Point) {
 }
 
 fn draw_trial(pen: Pen, scene: ChartScene, trial: Trial) {
+  draw_slices(pen, scene.sketch.courtiers_at(trial.decree), 20.0)
+  draw_height(pen, scene, trial)
+}
+
+fn draw_height(pen: Pen, scene: ChartScene, trial: Trial) {
   claim before write_number(_, number, _, _, _, _) { number == trial.height }
   claim write_number.calls.size == 1
 
-  draw_slices(pen, scene.sketch.courtiers_at(trial.decree), 20.0)
   draw_coin(pen, trial.height, fit(trial, scene.sketch.circles()))
 }
 
@@ -101,6 +105,13 @@ fn mark_doubt(pen: Pen, scene: ChartScene, point: Point) {
   } else {
     placed(pen, 14.5, 14.5, scale: 0.72, () => draw_doubt(pen))
   }
+}
+
+// On a trial, the star is larger and the coin lies on it.
+fn draw_remedy(pen: Pen, scene: ChartScene, decree: Point) {
+  trial = scene.trials.first_where(it => it.decree == decree) else return draw_star(pen)
+  placed(pen, 0.0, 0.0, scale: 1.4, () => draw_star(pen))
+  draw_height(pen, scene, trial)
 }
 
 // A mark that has stepped aside leaves a ring round its point.
