@@ -3,14 +3,14 @@
 import json
 import math { tau }
 import random
-import test_tabs { BrowserTab, open_blank_tab, wait }
+import test_tabs { BrowserTab, TestColor, open_blank_tab, wait }
 
 import ./art/marks { crimson, is_on_shield }
 import ./art/portraits { color_of }
-import ./player { chart, hex, point_to, press_along, text_of }
+import ./player { chart, hex, open_saved, point_to, press_along, text_of }
 import ./rules/chart as grid { Point }
 import ./rules/realm { Courtier }
-import ./rules/samples { at }
+import ./rules/samples { at, grid_of }
 import ./rules/saved { Saved }
 import ./rules/sketch { Sketch }
 
@@ -125,4 +125,31 @@ test "a shield is picked right up to its painted edge, all the way round" {
 
     expect is_painted == [true, false]
   }
+}
+
+// The colors along a line across a motto, which begins at `tax`.
+fn paint_across(tab: BrowserTab, tax: F64, festivals: F64) -> List<TestColor> {
+  scale = tab.bounding_box(chart()).width / 740.0
+  (x, y) = (104.0 + 50.0 * tax, 640.0 - 50.0 * festivals)
+  List.filled_by(50, i => tab.color_at(chart(), (x + 2.0 * F64(i)) * scale, y * scale))
+}
+
+// The two circles make some of the coins red, which is the largest kind.
+test "the mottoes are out of the field, where no coin covers them" {
+  set_time_limit(120s)
+  (tax, outside, inside) =
+    each((0.2, 12.6, 11.5), (9.8, 12.6, 11.5), (0.2, -1.6, 0.5), (9.8, -1.6, 0.5))
+  tab = open_saved(Saved {})
+  wait(50ms)
+  motto = paint_across(tab, tax, outside)
+  expect motto.count(color => color.r < 190) >= 5
+  expect paint_across(tab, tax, inside).all(color => color.r > 215)
+
+  var crowded = Saved { trials: grid_of([0, 5, 10, 15, 45, 50, 55, 60], [0, 1, 11, 12]) }
+  crowded.sketch.place(:jester, at(1, 10))
+  crowded.sketch.place(:duchess, at(11, 2))
+  tab.store(:local, "reign", json.encode(crowded))
+  wait(50ms)
+  expect text_of(tab, "#trials-left") == "4 trials left"
+    and paint_across(tab, tax, outside) == motto
 }

@@ -15,10 +15,13 @@ const bottom = 640.0
 const margin = 27.0
 const field_size = step * F64(last_step) + 2.0 * margin
 const label_gap = 47.0
+const left_motto_x = 162.0
+const right_motto_x = 646.0
 
 pub const paper = "#f4e9cf"
 pub const ink = "#33261c"
 const faded_ink = "#6f5a41"
+const motto_ink = "#85704e"
 
 pub fn x_of(point: Point) -> F64 { left + step * F64(point.tax) }
 
@@ -53,6 +56,7 @@ pub fn draw_parchment(pen: Pen, aim: Point?) {
   pen.fill_style = aged
   pen.fill_rect(0, 0, side, side)
   draw_field(pen)
+  draw_mottoes(pen, aged)
   for i in 0..=last_step { draw_labels(pen, Point { tax: i, festivals: i }, aim) }
   draw_axis_title(pen, "TAXES, IN PERCENT", 404.0, 719.0, 0.0)
   draw_axis_title(pen, "FESTIVAL DAYS", 22.0, 340.0, -pi / 2.0)
@@ -74,10 +78,17 @@ fn draw_field(pen: Pen) {
   }
 
   stroke(pen, "M{x} {y} h{field_size} v{field_size} h-{field_size} z", faded_ink, 2.0)
-  write(pen, "Merry bankruptcy", 190.0, 65.0, 19.0, "#bba77c", style: "italic")
-  write(pen, "Bread and circuses", 618.0, 65.0, 19.0, "#bba77c", style: "italic")
-  write(pen, "The quiet life", 180.0, 615.0, 19.0, "#bba77c", style: "italic")
-  write(pen, "Here be pitchforks", 618.0, 615.0, 19.0, "#bba77c", style: "italic")
+}
+
+// A coin can lie anywhere in the field, so the mottoes keep to its edges. The top margin is too
+// narrow for them, so there they break the frame, on a strip of the `backing`.
+fn draw_mottoes(pen: Pen, backing: CanvasGradient) {
+  pen.fill_style = backing
+  for x in [left_motto_x, right_motto_x] { pen.fill_rect(x - 72.0, 0, 144, 17) }
+  write(pen, "Merry bankruptcy", left_motto_x, 9.0, 16.0, motto_ink, style: "italic")
+  write(pen, "Bread and circuses", right_motto_x, 9.0, 16.0, motto_ink, style: "italic")
+  write(pen, "The quiet life", left_motto_x, 719.0, 16.0, motto_ink, style: "italic")
+  write(pen, "Here be pitchforks", right_motto_x, 719.0, 16.0, motto_ink, style: "italic")
 }
 
 fn draw_labels(pen: Pen, point: Point, aim: Point?) {
