@@ -23,17 +23,17 @@ button { font-size: 1rem; font-weight: 700 }
 small { color: var(--mist); font-size: 0.82rem; line-height: 1.2; text-align: center }
 
 .report {
-  display: grid;
-  gap: 0.2rem;
-  margin-top: 0.45rem;
-  padding-inline-start: 0.5rem;
+  margin: 0.45rem 0 0;
+  padding: 0 0 0 0.5rem;
+  border: 0;
+  border-radius: 0;
   border-inline-start: 3px solid var(--gold);
   font-size: 0.95rem;
   line-height: 1.2;
 }
 
-.report b { color: var(--gold) }
-.report p { margin: 0 }
+.report summary { margin: 0; padding: 0; color: var(--gold); font-weight: 700 }
+.report p { margin: 0.2rem 0 0 }
 
 /* This is the key to his marks on the chart. */
 .marked::before {
@@ -48,4 +48,4 @@ small { color: var(--mist); font-size: 0.82rem; line-height: 1.2; text-align: ce
 }
 
 .stale { border-inline-start: 3px dotted var(--mist); color: var(--mist) }
-.stale b { color: #ffb3a8 }
+.stale summary { color: #ffb3a8 }

@@ -35,16 +35,22 @@ pub view Vizier() {
     </div>
     <div aria-live="polite">
       if game.play.counsel.latest is some(audience) {
-        <div class="report" class.stale={not @is_current}>
-          <b id="report-age">
+        // Folding it away brings the tools back into a short window. A new one unfolds.
+        <details
+          class="report"
+          class.stale={not @is_current}
+          key={game.play.counsel.audiences}
+          open
+        >
+          <summary id="report-age">
             if @is_current { "His report" } else { "His report is out of date" }
-          </b>
+          </summary>
           <p>{on_the_map(audience)}</p>
           <p class.marked={not audience.report.doubts.is_empty()}>
             {on_the_doubt(audience.report.doubts.size)}
           </p>
           if audience.report.at_risk is some(at_risk) { <p>{on_the_decrees(at_risk)}</p> }
-        </div>
+        </details>
       }
     </div>
   </section>

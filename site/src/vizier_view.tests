@@ -233,3 +233,13 @@ test "the rules explain him and list his key, which doesn't reach through them" 
   tab.press("v")
   expect saved_in(tab).counsel.audiences == 0
 }
+
+test "a report can be folded away, and the next one unfolds" {
+  tab = open_saved(Saved { trials: twenty_trials })
+  tab.click(ask)
+  tab.click("His report")
+  pick(tab, 0, 0)
+  expect not tab.is_visible("17 dots are in doubt.") and is_out_of_date(tab)
+  tab.click(ask)
+  expect tab.is_visible("17 dots are in doubt.")
+}
