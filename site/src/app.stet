@@ -16,6 +16,7 @@ import ./realms_view { RealmPicker }
 import ./rules/court
 import ./rules/play
 import ./rules/reign
+import ./rules/vizier
 import ./sharing
 import ./sound
 import ./succession
@@ -71,6 +72,10 @@ claim never uses court.deal except [reign.Reign.new]
 claim never uses reign.Reign.new except [succession.saved_play]
 claim never uses reign.Reign.float except [succession.saved_play, game.float]
 claim never uses reign.Reign.proclaim except [succession.saved_play, game.proclaim]
+
+// Nor can the page get the Vizier's advice without an audience.
+claim never uses vizier.advise except [play.Play.consult]
+claim never uses play.Play.consult except [game.consult]
 
 type Overlay = help | realms
 

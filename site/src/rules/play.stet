@@ -134,6 +134,13 @@ pub fn Play.consult(edit self) -> Consulted {
   :reported
 }
 
+// The Vizier never peeks, so neither the court nor its number makes any difference to him.
+pub proof fn advice_ignores_the_court(one: Play, other: Play) {
+  require one.reign.realm == other.reign.realm and one.reign.trials == other.reign.trials
+  require identical(one.sketch, other.sketch)
+  claim advise(one.brief()) == advise(other.brief())
+}
+
 // A dot that the Vizier had in doubt keeps its mark until it's tried.
 pub fn Play.marked_dots(self) -> List<Point> {
   claim every point: Point {

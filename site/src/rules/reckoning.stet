@@ -63,8 +63,10 @@ fn places_approving(courtier: Courtier, decree: Point) -> Places {
 pub type Courts { places: List<Places>, clues: List<Clue> }
   claim @places.size <= Courtier.all.size
 
-pub spec fn Courts.has(self, court: [Circle]) -> Bool {
-  is_seated(court, @places) and keeps_to(court, @clues)
+pub spec fn Courts.has(self, court: [Circle]) -> Bool { is_allowed(court, @places, @clues) }
+
+spec fn is_allowed(court: [Circle], places: [Places], clues: [Clue]) -> Bool {
+  is_seated(court, places) and (every clue in clues { clue.holds_in(court) })
 }
 
 spec fn is_seated(court: [Circle], places: [Places]) -> Bool {
@@ -72,10 +74,6 @@ spec fn is_seated(court: [Circle], places: [Places]) -> Bool {
     and (every seat, circle in court {
       circle.width == Courtier.all[seat].width and places[seat].has(circle.center)
     })
-}
-
-spec fn keeps_to(court: [Circle], clues: [Clue]) -> Bool {
-  every clue in clues { clue.holds_in(court) }
 }
 
 pub fn Courts.fitting(realm: Realm, trials: [Trial]) -> Courts {
@@ -156,7 +154,21 @@ pub fn Courts.sift(edit self, edit patience: Patience) {
 // If no court comes of that, they don't.
 fn search(take places: List<Places>, clues: [Clue], edit patience: Patience) -> List<Circle>?
     fails TooLong {
+  require places.size <= Courtier.all.size
+  claim if succeeds {
+    if result is some(court) {
+      is_allowed(court, old places, clues)
+    } else {
+      every court: List<Circle> { not is_allowed(court, old places, clues) }
+    }
+  }
+
   loop {
+    invariant places.size == old places.size
+    invariant every court: List<Circle> {
+      is_allowed(court, places, clues) == is_allowed(court, old places, clues)
+    }
+
     patience.spend(clues.size)
     match narrow_by_all(edit places, clues) {
       :broken => return none
@@ -182,12 +194,31 @@ type Bearing = broken | kept | narrowed | open(Int)
 
 // An open result has the position of the first clue with the fewest courtiers to spare.
 fn narrow_by_all(edit places: List<Places>, clues: [Clue]) -> Bearing {
-  var bearing = Bearing.kept, fewest_spare = Int.max_value()
+  require places.size <= Courtier.all.size
+  claim places.size == old places.size
+  claim every court: List<Circle> {
+    is_allowed(court, places, clues) == is_allowed(court, old places, clues)
+      and (if result == :broken { not is_allowed(court, places, clues) })
+      and (if result == :kept and is_seated(court, places) { is_allowed(court, places, clues) })
+  }
+
+  var bearing = Bearing.kept, fewest_spare = 0
   for position, clue in clues {
+    invariant places.size == old places.size and bearing != :broken
+    invariant every court: List<Circle> {
+      is_allowed(court, places, clues) == is_allowed(court, old places, clues)
+    }
+
+    invariant every court: List<Circle> {
+      if bearing == :kept and is_seated(court, places) {
+        every done in clues[..position] { done.holds_in(court) }
+      }
+    }
+
     match narrow(edit places, clue) {
       :broken => return :broken
       :narrowed => bearing = :narrowed
-      :open(spare) if bearing != :narrowed and spare < fewest_spare =>
+      :open(spare) if bearing == :kept or (bearing is :open(_) and spare < fewest_spare) =>
         (bearing, fewest_spare) = (:open(position), spare)
       else => {}
     }
@@ -198,8 +229,30 @@ fn narrow_by_all(edit places: List<Places>, clues: [Clue]) -> Bearing {
 
 // An open result says how many more courtiers could approve than have to.
 fn narrow(edit places: List<Places>, clue: Clue) -> Bearing {
+  require places.size <= Courtier.all.size
+  claim places.size == old places.size
+  claim result == :narrowed or places == old places
+  claim every court: List<Circle> {
+    if is_seated(court, places) { is_seated(court, old places) }
+  }
+
+  claim every court: List<Circle> {
+    if is_seated(court, old places) and clue.holds_in(court) {
+      is_seated(court, places) and result != :broken
+    }
+  }
+
+  claim every court: List<Circle> {
+    if is_seated(court, places) and result == :kept { clue.holds_in(court) }
+  }
+
   var sure = 0, possible = 0
   for seat, here in places {
+    invariant 0 <= sure <= seat and 0 <= possible <= seat
+    invariant every court: List<Circle> {
+      if is_seated(court, places) { is_bounded(court[..seat], places, clue, sure, possible) }
+    }
+
     if here.lies_in(clue.approving[seat]) { sure += 1 }
     if here.meets(clue.approving[seat]) { possible += 1 }
   }
@@ -210,6 +263,15 @@ fn narrow(edit places: List<Places>, clue: Clue) -> Bearing {
 
   // Either there's no room for any of the undecided to approve, or they all have to.
   for seat in 0..places.size {
+    invariant places.size == old places.size and places[seat..] == (old places)[seat..]
+    invariant every court: List<Circle> {
+      if is_seated(court, places) { is_seated(court, old places) }
+    }
+
+    invariant every court: List<Circle> {
+      if is_seated(court, old places) and clue.holds_in(court) { is_seated(court, places) }
+    }
+
     approving = clue.approving[seat]
     if not is_split(places[seat], approving) { continue }
     places[seat] = if sure == clue.most {
@@ -222,11 +284,36 @@ fn narrow(edit places: List<Places>, clue: Clue) -> Bearing {
   :narrowed
 }
 
+// The height is between the two counts, and meets one only if all of the undecided go the same way.
+spec fn is_bounded(
+  court: [Circle],
+  places: [Places],
+  clue: Clue,
+  sure: Int,
+  possible: Int,
+) -> Bool {
+  height = height_in(court, clue.decree)
+  court.size <= places.size <= Courtier.all.size
+    and sure <= height <= possible
+    and (every seat, circle in court {
+      if is_split(places[seat], clue.approving[seat]) {
+        if is_within(circle, clue.decree) { height > sure } else { height < possible }
+      }
+    })
+}
+
 fn is_split(places: Places, part: Places) -> Bool {
   places.meets(part) and not places.lies_in(part)
 }
 
 fn any_seating(places: [Places]) -> List<Circle>? {
+  require places.size <= Courtier.all.size
+  claim if result is some(court) {
+    is_seated(court, places)
+  } else {
+    every court: List<Circle> { not is_seated(court, places) }
+  }
+
   var court = List<Circle>()
   for seat, here in places {
     court.push(Circle { center: try here.first(), width: Courtier.all[seat].width })

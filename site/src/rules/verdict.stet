@@ -3,7 +3,9 @@ import ./chart { Circle, Point, all_points, height_at, is_listed, is_within }
 import ./court { decree_count }
 import ./play { Play }
 import ./realm { Courtier }
+import ./reckoning { height_in }
 import ./sketch { Sketch }
+import ./vizier { Report, is_right }
 
 pub type Crowns = Int where 0 <= it <= 3
 
@@ -71,6 +73,65 @@ pub proof fn true_map_foretells(play: Play) {
         play.sketch.ideals.get(Courtier.all[seat]) == circle.center
       }) {
     play.sketch.left_out(play.reign.realm).is_empty() == play.reign.is_won()
+  }
+}
+
+// The next three say that the Vizier is never wrong. A proclamation changes nothing that he sees,
+// so each is about the report that he'd have given just before it.
+pub proof fn map_called_true_is_true(play: Play, report: Report) {
+  require is_right(play.brief(), report) and report.calls_map_true()
+  claim if play.reign.revealed_court() is some(court) { is_true_map(play.sketch, court.circles) }
+
+  court = play.reign.revealed_court() else return
+  brief = play.brief()
+  prove brief.allows(court.circles)
+  prove every drawn: List<Circle> {
+    if brief.allows(drawn) and brief.draws(drawn, brief.realm.seats) {
+      is_true_map(play.sketch, court.circles)
+    }
+  } by {
+    prove every seat, courtier in Courtier.all {
+      play.sketch.circle_of(courtier) == drawn.get(seat)
+    }
+
+    prove every point: Point {
+      Courtier.all.count(it => play.sketch.expects_approval(it, point))
+        == court.circles.count(it => is_within(it, point))
+    } by {
+      counts_agree(play.sketch, drawn, point, Courtier.all.size)
+      prove not brief.is_in_doubt(point)
+      prove height_in(drawn, point) == height_in(court.circles, point)
+    }
+  }
+}
+
+pub proof fn decrees_called_safe_win(play: Play, report: Report) {
+  require is_right(play.brief(), report) and report.calls_decrees_safe()
+  claim if play.reign.is_over() { play.reign.is_won() }
+
+  court = play.reign.revealed_court() else return
+  prove play.brief().allows(court.circles)
+  prove every seat, circle in court.circles { circle.contains_any(play.sketch.draft) } by {
+    prove not play.brief().could_leave_out(Courtier.all[seat])
+  }
+}
+
+pub proof fn found_court_is_never_corrected(play: Play, report: Report) {
+  require is_right(play.brief(), report)
+  claim if play.reign.revealed_court() is some(court)
+      and (every seat, circle in court.circles {
+        play.sketch.ideals.get(Courtier.all[seat]) == circle.center
+      }) {
+    report.correction is none
+  }
+
+  court = play.reign.revealed_court() else return
+  correction = report.correction else return
+  prove play.brief().allows(court.circles)
+  seat = correction.courtier.seat()
+  prove seat < court.circles.size
+  prove if play.brief().draws(court.circles, seat) {
+    play.brief().could_seat(correction.courtier, court.circles[seat].center)
   }
 }
 
