@@ -164,7 +164,6 @@ fn search(take places: List<Places>, clues: [Clue], edit patience: Patience) -> 
   }
 
   loop {
-    invariant places.size == old places.size
     invariant every court: List<Circle> {
       is_allowed(court, places, clues) == is_allowed(court, old places, clues)
     }
@@ -204,11 +203,7 @@ fn narrow_by_all(edit places: List<Places>, clues: [Clue]) -> Bearing {
 
   var bearing = Bearing.kept, fewest_spare = 0
   for position, clue in clues {
-    invariant places.size == old places.size and bearing != :broken
-    invariant every court: List<Circle> {
-      is_allowed(court, places, clues) == is_allowed(court, old places, clues)
-    }
-
+    // The clues are kept only if no place has gone since the first was looked at.
     invariant every court: List<Circle> {
       if bearing == :kept and is_seated(court, places) {
         every done in clues[..position] { done.holds_in(court) }

@@ -90,10 +90,6 @@ pub proof fn map_called_true_is_true(play: Play, report: Report) {
       is_true_map(play.sketch, court.circles)
     }
   } by {
-    prove every seat, courtier in Courtier.all {
-      play.sketch.circle_of(courtier) == drawn.get(seat)
-    }
-
     prove every point: Point {
       Courtier.all.count(it => play.sketch.expects_approval(it, point))
         == court.circles.count(it => is_within(it, point))
@@ -111,9 +107,6 @@ pub proof fn decrees_called_safe_win(play: Play, report: Report) {
 
   court = play.reign.revealed_court() else return
   prove play.brief().allows(court.circles)
-  prove every seat, circle in court.circles { circle.contains_any(play.sketch.draft) } by {
-    prove not play.brief().could_leave_out(Courtier.all[seat])
-  }
 }
 
 pub proof fn found_court_is_never_corrected(play: Play, report: Report) {
@@ -127,9 +120,7 @@ pub proof fn found_court_is_never_corrected(play: Play, report: Report) {
 
   court = play.reign.revealed_court() else return
   correction = report.correction else return
-  prove play.brief().allows(court.circles)
   seat = correction.courtier.seat()
-  prove seat < court.circles.size
   prove if play.brief().draws(court.circles, seat) {
     play.brief().could_seat(correction.courtier, court.circles[seat].center)
   }
