@@ -25,6 +25,13 @@ type Model {
   height: Int = 0,
   map: List<Text> = List.filled(4, "Not on your map"),
   draft: List<(Int, Int)> = [],
+  audiences: Int = 0,
+  last_seen: Text? = none,
+}
+
+// What the Vizier would see, if he were asked now.
+fn Model.situation(self) -> Text {
+  "{@tried.size}; {@map.join("; ")}; {@draft.sorted().map(point => "{point.0},{point.1}").join(" ")}"
 }
 
 fn height_of(point: (Int, Int)) -> Int {
@@ -35,7 +42,19 @@ fn height_of(point: (Int, Int)) -> Int {
 }
 
 fn expect_to_show(tab: BrowserTab, model: Model) {
-  expect text_of(tab, "#court, #par") == "Duchy no. 77 | {model.tried.size} used, par 30"
+  counted =
+    "{model.tried.size + model.audiences} {if model.audiences == 0 { "used" } else { "counted" }}"
+  age = match model.last_seen {
+    none => ""
+    some(seen) => if seen == model.situation() {
+      " | His report"
+    } else {
+      " | His report is out of date"
+    }
+  }
+
+  expect text_of(tab, "#court, #trials-left, #par, #report-age")
+    == "Duchy no. 77 | {44 - model.tried.size} trials left | {counted}, par 30{age}"
   expect tab.name_of(css("#hall")) == "The throne stands at notch {model.height} of 4."
   expect tab.texts(css(".whereabouts")) == model.map
   tab.click("Decree")
@@ -45,7 +64,7 @@ fn expect_to_show(tab: BrowserTab, model: Model) {
 
 test "two tabs that take turns and reload always show the model's reign" {
   set_time_limit(120s)
-  var rng = random.new(each(1, 2)), model = Model {}
+  var rng = random.new(each(1, 2)), askers = random.new(3), model = Model {}
   tabs = [open_tab("/?realm=duchy&court=77"), open_tab("/")]
   for _ in 0..24 {
     (tab, point) = (tabs[rng.below(2)], points[rng.below(points.size)])
@@ -75,6 +94,16 @@ test "two tabs that take turns and reload always show the model's reign" {
       :reload => tab.reload()
     }
 
+    if askers.below(3) == 0 {
+      tabs[askers.below(2)].press("v")
+      if not model.tried.is_empty() and model.last_seen != model.situation() {
+        model.audiences += 1
+        model.last_seen = model.situation()
+      }
+    }
+
     for shown in tabs { expect_to_show(shown, model) }
   }
+
+  expect model.audiences > 1
 }
