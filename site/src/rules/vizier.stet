@@ -10,8 +10,8 @@ import ./reckoning { Courts, Patience, TooLong, fits, height_in }
 import ./reign { Trial }
 import ./sketch { Sketch }
 
-// This takes about half a second on a desktop, which leaves a slow phone within three.
-pub const full_patience = Patience { looks: 10_000_000 }
+// This lasts about half a second on a desktop, and under three on a device that's six times slower.
+pub const full_patience = Patience { looks: 6_000_000 }
 
 // All that he's told.
 pub data Brief { realm: Realm, trials: List<Trial>, sketch: Sketch }

@@ -65,6 +65,19 @@ test "he can reckon an empire" {
   expect report.doubts.size == 66
 }
 
+// The claims would all hold of a Vizier who could never tell. slow/rarity.stet measures more
+// widely.
+test "he can tell after each trial of a well-spread empire" {
+  set_time_limit(120s)
+  number = each(1..=6)
+
+  // Taking every 62nd dot, round and round the chart, keeps the trials apart.
+  decrees = List.filled_by(60, i => all_points[(number + 62 * i) % all_points.size])
+  for count in 1..=60 {
+    expect advise(brief_on(:empire, number, decrees[..count])) is not none
+  }
+}
+
 test "a courtier on the rim is corrected" {
   report = report_on(brief_on(:barony, 1, thirty_six_trials, ideals: [at(0, 6)]))
   expect report.correction == Correction { courtier: :jester, ideal: at(4, 6) }
