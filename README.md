@@ -6,7 +6,7 @@ A deduction game in a web page. Each courtier secretly approves of the decrees i
 2. **Map.** Place and drag each courtier's circle until the map explains every trial. A trial is gold while it's in too few circles, and red in too many.
 3. **Decree.** Proclaim three decrees. If they leave anyone out, you go in the moat.
 
-A win earns a crown, a true map a second, and keeping to par a third. There are four realms, of three to six courtiers, and a daily court. A link gives a friend the same court. It works by mouse, touch or keyboard, and "How to rule" lists the keys.
+A win earns a crown, a true map a second, and keeping to par a third. The Vizier says what your trials prove, for a price. There are four realms, of three to six courtiers, and a daily court. A link gives a friend the same court. It works by mouse, touch or keyboard, and "How to rule" lists the keys.
 
 It's written in Stet, whose pages are experimental, and it has been tried only in Chromium.
 
@@ -27,12 +27,24 @@ An audience counts as one trial toward par, and uses none up. It's free if the t
 
 These must always hold: he's never wrong, he never peeks at the court, and asking him changes no trial, height, circle or decree.
 
+### How rarely he can't tell
+
+With well-spread trials it never happened in 192,000 audiences. He was asked after every trial, in 500 courts of each realm, by slow/rarity.stet.
+
+| Trials | Barony, duchy and kingdom | Empire |
+|-|-|-|
+| Evenly spread | 0 of 66,000 | 0 of 30,000 |
+| At random, all over the chart | 0 of 66,000 | 0 of 30,000 |
+| Bunched in the middle 7 by 7 dots | 0 of 64,500 | 71 of 24,500, or 0.3% |
+
+His limit is on work and not time, so every device gives the same answer. In Chromium on a desktop, a report on an empire took about a tenth of a second or less, and giving up about half a second. With the processor slowed six times, giving up took 2.6 seconds, so a device that's much slower still could pass three. The page waits meanwhile.
+
 ## Pointing at the chart
 
 A portrait or a shield that would hide something on its dot is drawn small, beside it.
 
 - Pointing anywhere on a portrait or a shield means the dot that it belongs to, for the sights, the line under the chart, a click and the start of a drag. Where two overlap, the one on top counts. A portrait's shadow and the rings round a dot aren't part of either.
-- Everywhere else, the nearest dot is meant.
+- Everywhere else, the nearest dot is meant. The Vizier's marks and the stars make no difference.
 - A press that never leaves its dot, or what shows of that dot's portrait and shield, is a click on that dot. Once it has left them it's a drag, and follows the nearest dot, whatever it passes over.
 - The second half of a double click or tap isn't a click, on the chart or on a decree's cross. It can still become a drag.
 
@@ -45,18 +57,23 @@ These are proved for every court and every order of moves, in site/src/rules.
 - **The height of a decree is exactly the number of circles that contain it, with edges inside.** That holds for every trial on record, and for each final decree as it's read out.
 - **Courtiers never move during a reign.** Its court is always the one that's dealt for its realm and number, and no move changes those.
 - **A court is dealt only if three decrees on the chart cover all of its members.** So any unfinished reign can still be won. Dealing always ends, and never panics.
-- **A saved reign comes back as it was,** through its JSON too, with the same court, trials, heights, latest trial, map and decrees. A save that was edited by hand still gives a reign that keeps these rules, if it can be read at all.
+- **A saved reign comes back as it was,** through its JSON too, with the same court, trials, heights, latest trial, map, decrees, audiences and report. A save that was edited by hand still gives a reign that keeps these rules, if it can be read at all, though an edited report is shown as it's written.
 - Each courtier's circle has the size that's listed for them, and its center is never on the chart's rim.
 - A new point is accepted as a trial exactly when the reign is unfinished and has trials left. A point that was tried before costs nothing.
 - Placing a courtier moves nobody else, and only those at court can be on the map. Once the draft is proclaimed, neither it nor the map can change.
 - A reign has work to lose exactly when it's unfinished, and beginning its court afresh wouldn't give it all back. So a trial, a circle or a drafted decree is enough.
 - A reign is won, and earns a crown, exactly when its three decrees please everyone. It can be proclaimed only once, and it doesn't hand over its court or name who's pleased until then.
-- A win earns another crown exactly when the map gives the right height at every point, which it does if everyone was found. It earns another exactly when the trials are within par.
+- A win earns another crown exactly when the map gives the right height at every point, which it does if everyone was found. It earns another exactly when the trials and the audiences together are within par.
 - Every loss has stars, and no other reign does. There are at most three, each pleases someone, and together they please everyone.
 - The courtiers that a decree is said to please are exactly those whose circles hold it. The forecast leaves out exactly those whose drawn circles hold none of the draft, or who aren't on the map. With everyone found, it foretells the verdict.
 - Recording a reign adds one to its realm's reigns, and to its wins if it earned a crown. It keeps the best number of crowns, and leaves the other realms alone. It never panics, and a count that was edited up to its limit stays there.
 - A trial counts as explained exactly when the circles that it's compared with give its height.
 - The check behind the rings, which mark where a circle could still be, never rules out the true place.
+- **Any report that the Vizier gives is exactly as described above:** whom he names, the nearest dot with its ties, the dots in doubt, and who may be left out. That he gives one at all, and in time, is only tested and measured.
+- **He's never wrong.** A map that he calls true is true, decrees that he calls safe win, and a map with everyone found is never corrected.
+- **He never peeks.** Two courts of a realm with the same trials, heights, map and draft get the same report, or both get none.
+- **Asking him changes no trial, height, circle or decree.** He refuses exactly when there's no trial yet or the reign is over. A new report adds one audience, and nothing else does. Asking is free if his last report is current, and changes nothing if he can't tell.
+- No other move changes his report, but the proclamation, which removes it. The marked dots are exactly those that he had in doubt and that haven't been tried.
 
 These are proved of every handler and task on the page, by the claims in site/src/app.stet.
 
@@ -64,7 +81,7 @@ These are proved of every handler and task on the page, by the claims in site/sr
 - A link replaces a reign only if the page found no work to lose, or the player agreed. A new reign is saved only if the page found that its court isn't the one in play.
 - A move or a new reign is saved only after the tab has looked for another tab's move, and found none.
 - A reign goes in the records only after a proclamation that was accepted.
-- The page deals a court only to build the saved reign. It floats or proclaims a decree only to do that, or in game.stet's own two moves, so no view can try one on a copy.
+- The page deals a court only to build the saved reign. It floats or proclaims a decree only to do that, or in game.stet's own two moves, so no view can try one on a copy. It asks for the Vizier's report only in game.stet's own move.
 
 Three more are in site/src/art. The number that's written on a coin is its trial's height. Each number on the gauge is written level with its own notch, with the throne's height among them. A label on the chart's axes is put under its own column, or beside its own row.
 
@@ -73,7 +90,7 @@ Three more are in site/src/art. The number that's written on a coin is its trial
 - They're about one version of the dealer. That it deals what it always has is only tested.
 - They end at the save's JSON, and say nothing of the browser's storage. If two tabs save within a few milliseconds, one move may be lost.
 - The page's claims say which functions may call which. They can't see what a var holds, or that it's a click that sets a view going. So it's only tested that the reign in play is the one that's saved, which every page test checks after each event. Finding the court in play and another tab's move is only tested too.
-- What the page hands to a rule is only tested, such as the realm that a reign is recorded under, or the trials that the rings go by. So is the warning in the dialog of realms, and that a link asks again after catching up.
+- What the page hands to a rule is only tested, such as the realm that a reign is recorded under, the trials that the rings go by, or the dots that get a mark. So is the warning in the dialog of realms, and that a link asks again after catching up.
 - No claim says what a view shows, or what a number looks like once it's painted.
 - They take Stet's libraries on trust, and its model of a page, which is experimental. They suppose that memory doesn't run out.
 
@@ -82,12 +99,14 @@ Three more are in site/src/art. The number that's written on a coin is its trial
 Page tests play the game by pointer, touch and keys, with interrupted gestures and full storage. They read back its words and figures, and pixels of the throne, the circles and the markers. These are only tested too:
 
 - That old saves and links keep their courts. rules/pinned.tests pins 400 courts in each realm. One of each is also opened by its link in the browser, as is a save in the first release's layout.
-- That tabs agree. Two take turns and reload against a plain model, and one that missed another's save has to catch up.
-- That only the total is shown. Two courts that give the same heights have the same words and the same sampled pixels, until the proclamation.
+- That tabs agree. Two take turns, ask the Vizier and reload against a plain model, and one that missed another's save has to catch up.
+- That only the total is shown. Two courts that give the same heights have the same words and the same sampled pixels, with a report showing, until the proclamation.
 - The rules for pointing, above. The pointer is compared with the painted pixels on crowded charts, in four windows, and all the way round a shield's edge. Every portrait's and shield's place is tried against every dot's center.
 - That a double click or tap leaves the reign as one press would, on the chart, the crosses and the dialogs' buttons, and that no dialog opens with the focus on something that changes it.
 - That the throne and the chart fit together on eleven sizes of screen, either way up.
 - The painted digits, which are read back by their shapes: 0 to 4 on each look of coin and on the lit lamp, and 0 to 6 on the gauge's other lamps. The shields' numerals are read by their strokes.
+- The Vizier's words, his price and the tally. His marks are read back from the pixels, on a phone and on top of portraits and shields too. His reports are also compared with a plain list of every fitting court, in eight courts of each realm.
+- That neither his marks nor a star hides a height, and that no coin covers a motto.
 - That the courts are fun, as below, and that a reload keeps the same portrait on top.
 
 The characters, and how the chart's labels look, were checked only by eye. The sounds are played in the tests, but nobody has listened to them.
@@ -97,6 +116,7 @@ The characters, and how the chart's labels look, were checked only by eye. The s
 - The chart has 13 by 13 points, for taxes of 0 to 60% and 0 to 12 festival days. A radius is counted in steps between points, and each courtier's is known.
 - Trials are limited. The limits and pars are in rules/realm.stet, and nothing promises that a given court can be mapped within them.
 - The dealer looks for a court in which no two ideals are the same, and which needs all three decrees (two, in a barony). After 200 tries it takes any that can be won.
+- The Vizier takes the same three decrees in another order as the same draft. His report can be folded away, to bring the tools back into a short window.
 - A map is true if it gives the right height at every point.
 - The throne is at no notches before the first trial. It stays at the last decree's height even after a loss, when it's the monarch who goes in the moat.
 - One reign is saved at a time, and all tabs share it. A tab that missed another's move catches up when it's next played, says so, and drops the move or the choice of realm that was made on the old reign. A link asks again. An abandoned reign isn't counted as a loss, and a link replaces a finished one without asking.
@@ -106,7 +126,7 @@ The characters, and how the chart's labels look, were checked only by eye. The s
 
 | In site/src | What's there |
 |-|-|
-| rules/ | The rules and their claims, with no vars or views. play holds the reign and the player's map, and every move goes through it |
+| rules/ | The rules and their claims, with no vars or views. play holds the reign, the player's map and the audiences, and every move goes through it. vizier makes a report, from the searches in reckoning |
 | art/ | The drawing of the chart and the throne room, on 2D canvases. chart_layout places the marks and outline shapes the shield, for both the drawing and the pointer |
 | game, ceremony, succession | The reign in play, its final reading, and saving or replacing it |
 | controls, double_press, keys, sharing, sound | Input, links and noises |
