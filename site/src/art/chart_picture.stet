@@ -86,14 +86,10 @@ fn draw_dot(pen: Pen, scene: ChartScene, point: Point) {
 }
 
 fn draw_trial(pen: Pen, scene: ChartScene, trial: Trial) {
-  draw_slices(pen, scene.sketch.courtiers_at(trial.decree), 20.0)
-  draw_height(pen, scene, trial)
-}
-
-fn draw_height(pen: Pen, scene: ChartScene, trial: Trial) {
   claim before write_number(_, number, _, _, _, _) { number == trial.height }
   claim write_number.calls.size == 1
 
+  draw_slices(pen, scene.sketch.courtiers_at(trial.decree), 20.0)
   draw_coin(pen, trial.height, fit(trial, scene.sketch.circles()))
 }
 
@@ -109,9 +105,13 @@ fn mark_doubt(pen: Pen, scene: ChartScene, point: Point) {
 
 // On a trial, the star is larger and the coin lies on it.
 fn draw_remedy(pen: Pen, scene: ChartScene, decree: Point) {
+  claim before write_number(_, number, _, _, _, _) {
+    any trial in scene.trials { trial.decree == decree and number == trial.height }
+  }
+
   trial = scene.trials.first_where(it => it.decree == decree) else return draw_star(pen)
   placed(pen, 0.0, 0.0, scale: 1.4, () => draw_star(pen))
-  draw_height(pen, scene, trial)
+  draw_coin(pen, trial.height, fit(trial, scene.sketch.circles()))
 }
 
 // A mark that has stepped aside leaves a ring round its point.
