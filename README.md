@@ -71,7 +71,7 @@ These are proved for every court and every order of moves, in site/src/rules.
 - The check behind the rings, which mark where a circle could still be, never rules out the true place.
 - **Any report that the Vizier gives is exactly as described above:** whom he names, the nearest dot with its ties, the dots in doubt, and who may be left out. That he gives one at all, and in time, is only tested and measured.
 - **He's never wrong.** A map that he calls true is true, decrees that he calls safe win, and a map with everyone found is never corrected.
-- **He never peeks.** Two courts of a realm with the same trials, heights, map and draft get the same report, or both get none.
+- **He never peeks.** Two courts of a realm that were played alike, and gave the same heights, get the same report, or both get none.
 - **Asking him changes no trial, height, circle or decree.** He refuses exactly when there's no trial yet or the reign is over. A new report adds one audience, and nothing else does. Asking is free if his last report is current, and changes nothing if he can't tell.
 - No other move changes his report, but the proclamation, which removes it. The marked dots are exactly those that he had in doubt and that haven't been tried.
 
@@ -100,7 +100,7 @@ Page tests play the game by pointer, touch and keys, with interrupted gestures a
 
 - That old saves and links keep their courts. rules/pinned.tests pins 400 courts in each realm. One of each is also opened by its link in the browser, as is a save in the first release's layout.
 - That tabs agree. Two take turns, ask the Vizier and reload against a plain model, and one that missed another's save has to catch up.
-- That only the total is shown. Two courts that give the same heights have the same words and the same sampled pixels, with a report showing, until the proclamation.
+- That only the total is shown. Two courts that give the same heights have the same words and the same sampled pixels, before and after an audience, until the proclamation.
 - The rules for pointing, above. The pointer is compared with the painted pixels on crowded charts, in four windows, and all the way round a shield's edge. Every portrait's and shield's place is tried against every dot's center.
 - That a double click or tap leaves the reign as one press would, on the chart, the crosses and the dialogs' buttons, and that no dialog opens with the focus on something that changes it.
 - That the throne and the chart fit together on eleven sizes of screen, either way up.

@@ -13,8 +13,6 @@ fn play_barony(number: Int) -> BrowserTab {
   for (tax, festivals) in [(6, 8), (12, 0), (3, 5)] { pick(tab, tax, festivals) }
   place(tab, "Jester", 4, 6)
   draft(tab, [(6, 8), (0, 0), (11, 7)])
-  tab.click("Ask the Vizier")
-  expect tab.count(css(".report p")) == 3
   tab
 }
 
@@ -46,6 +44,9 @@ test "nothing on the page tells who approved, until the proclamation" {
   }
 
   expect sight_of(first, 1) == sight_of(second, 52)
+
+  for tab in [first, second] { tab.click("Ask the Vizier") }
+  expect first.count(css(".report p")) == 3 and sight_of(first, 1) == sight_of(second, 52)
 
   for tab in [first, second] {
     tab.click("Decree")
