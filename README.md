@@ -15,6 +15,15 @@ It's written in Stet, whose pages are experimental, and it has been tried only i
     stet prove          # proves the claims
     stet release        # writes the site to site/dist
 
+## Elbow room
+
+Two dots are *neighbors* if they're at most one step apart in tax and also in days, so diagonals count. The game passes over any court in which two ideals are neighbors. It does that by its choice of number, and each number deals the court that it always has. So an old save or link keeps its court, even a crowded one. The player may still draw circles on neighboring dots, and the Vizier still allows for them.
+
+- **A new reign,** from "New reign" or the buttons under the verdict, has a number up to 99,999, and never the one just played.
+- **Today's kingdom** has the local date as its number, such as 20270113, if that court has room. Otherwise it has the first that does of 23 spare numbers, which belong to that date alone. They add 31 or 62 to the day, and twelves to the month.
+
+These must always hold: no court that the game picks has two courtiers on neighboring dots, and everyone gets the same "Today's kingdom" on the same date.
+
 ## The Vizier
 
 "Ask the Vizier", or V, gets an audience, from the first trial until the proclamation. He reasons only from the trials. A court *fits* if each courtier is on a dot off the rim, shared or not, and every trial gets its height.
@@ -117,6 +126,7 @@ The characters, and how the chart's labels look, were checked only by eye. The s
 - Trials are limited. The limits and pars are in rules/realm.stet, and nothing promises that a given court can be mapped within them.
 - The dealer looks for a court in which no two ideals are the same, and which needs all three decrees (two, in a barony). After 200 tries it takes any that can be won.
 - The Vizier takes the same three decrees in another order as the same draft. His report can be folded away, to bring the tools back into a short window.
+- Where the throne, the chart and the desk stand side by side, the throne and the chart stay in view while a long desk is scrolled.
 - A map is true if it gives the right height at every point.
 - The throne is at no notches before the first trial. It stays at the last decree's height even after a loss, when it's the monarch who goes in the moat.
 - One reign is saved at a time, and all tabs share it. A tab that missed another's move catches up when it's next played, says so, and drops the move or the choice of realm that was made on the old reign. A link asks again. An abandoned reign isn't counted as a loss, and a link replaces a finished one without asking.
