@@ -99,3 +99,21 @@ pub fn sit_through_reading(tab: BrowserTab) {
   wait(7s)
   tab.set_frame_rate(60)
 }
+
+// Proclaims three decrees in a row, and skips the reading. Keys are quicker than the pointer.
+pub fn proclaim_blindly(tab: BrowserTab) {
+  tab.click("Decree")
+  tab.focus(chart())
+  for key in ["right", "enter", "right", "enter", "right", "enter"] { tab.press(key) }
+  tab.click("Proclaim all three")
+  tab.click("Proclaim")
+  tab.reload()
+}
+
+// Where the roster says that everyone hid, once the reign is over.
+pub fn revealed_ideals(tab: BrowserTab) -> List<Point> {
+  tab.texts(css(".whereabouts")).map(words => {
+    all_points.first_where(dot => words == "Hid at {dot.describe_briefly()}")
+      else panic("nobody is revealed by {words}")
+  })
+}

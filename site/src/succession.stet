@@ -7,7 +7,8 @@ import ./ceremony
 import ./controls
 import ./game
 import ./rules/annals { Annals }
-import ./rules/court { CourtNumber, last_random_number, number_other_than }
+import ./rules/choosing { draw_count, random_number }
+import ./rules/court { CourtNumber }
 import ./rules/play { Play }
 import ./rules/realm { Realm }
 import ./rules/saved { Saved }
@@ -47,7 +48,7 @@ pub fn write_in_annals() {
 }
 
 pub fn begin_at_random(realm: Realm) -> Bool {
-  begin(realm, number_other_than(game.reign.number, Random.below(last_random_number - 1)))
+  begin(realm, random_number(realm, game.reign.number, Random.below(draw_count)))
 }
 
 // Everyone gets the same court on the same date, and its number is that date.

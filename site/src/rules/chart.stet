@@ -59,6 +59,11 @@ pub fn Point.describe_briefly(self) -> Text {
 // Whether the point is off the chart's rim.
 pub fn Point.is_inland(self) -> Bool { 0 < @tax < last_step and 0 < @festivals < last_step }
 
+// Diagonals count, and so does the point itself.
+pub fn Point.is_neighbor_of(self, other: Point) -> Bool {
+  -1 <= @tax - other.tax <= 1 and -1 <= @festivals - other.festivals <= 1
+}
+
 // A move that would leave the chart stops at its edge.
 pub fn Point.moved(self, right: i8, up: i8) -> Point {
   Point {

@@ -1,4 +1,4 @@
-import ./samples { at }
+import ./samples { at, dots }
 
 test "a circle's edge is inside it, and the next step is not" {
   circle = Circle { center: at(6, 6), width: 10 }
@@ -29,6 +29,12 @@ test "pleasing one courtier twice doesn't make up for missing another" {
   circles = [Circle { center: at(2, 2), width: 4 }, Circle { center: at(9, 9), width: 4 }]
   expect not covers([at(2, 2), at(2, 3), at(9, 6)], circles)
   expect covers([at(2, 2), at(2, 3), at(9, 7)], circles)
+}
+
+test "neighbors are at most a step apart in both tax and days" {
+  expect dots([(55, 10), (50, 9), (55, 9)]).all(dot => at(10, 10).is_neighbor_of(dot))
+  expect not dots([(60, 10), (50, 8), (55, 8)]).any(dot => at(10, 10).is_neighbor_of(dot))
+  expect all_points.count(dot => dot.is_neighbor_of(at(10, 10))) == 9
 }
 
 expect Set.of(all_points).size == 169

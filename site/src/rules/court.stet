@@ -13,17 +13,6 @@ const deal_attempts = 200
 
 pub type CourtNumber = Int where 1 <= it <= 99_999_999
 
-// Random courts have short numbers, which also keeps them apart from the daily ones.
-pub const last_random_number = 99_999
-
-// Turns a random draw into a court's number. A player who asks for another court has to get one.
-pub fn number_other_than(sitting: CourtNumber, draw: Int) -> CourtNumber {
-  require 0 <= draw < last_random_number - 1
-  claim result != sitting and result <= last_random_number
-
-  if draw + 1 == sitting { last_random_number } else { draw + 1 }
-}
-
 // The circles are in the order of the courtiers' seats. No court can be built without a solution.
 pub type Court { pub readonly circles: List<Circle>, pub readonly solution: List<Point> }
   claim @solution.size == decree_count

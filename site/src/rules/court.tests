@@ -77,10 +77,3 @@ test "hundreds of courts in each realm are dealt as they always were" {
 
   expect crc.crc32(0, listing) == pinned_checksum(realm)
 }
-
-test number_other_than {
-  7, 5           => 6
-  7, 6           => 99_999
-  99_999, 99_997 => 99_998
-  20_270_109, 0  => 1
-}

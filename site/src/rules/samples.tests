@@ -10,6 +10,13 @@ pub fn grid_of(taxes: [Int], days: [Step]) -> List<Point> {
 
 pub fn dots(pairs: [(Int, Step)]) -> List<Point> { pairs.map(pair => at(pair.0 / 5, pair.1)) }
 
+// Whether any two are neighbors. This goes by distance, and so shares nothing with the rule.
+pub fn is_crowded(ideals: [Point]) -> Bool {
+  ideals.any(a => {
+    ideals.count(b => F64(a.tax - b.tax).hypot(F64(a.festivals - b.festivals)) < 1.5) > 1
+  })
+}
+
 pub const twenty_trials: List<Point> = grid_of([10, 20, 30, 40, 50], [2, 5, 8, 11])
 pub const thirty_six_trials: List<Point> = grid_of([5, 15, 25, 35, 45, 55], [1, 3, 5, 7, 9, 11])
 
