@@ -71,8 +71,9 @@ claim before succession.write_in_annals() { play.Play.proclaim returned true }
 // Nothing can peek at the court by dealing it again, or by making a move on a copy of the reign.
 // Picking a court looks at it, but only as a reign begins, and gives back nothing but a number.
 claim never uses court.deal except [reign.Reign.new, choosing.has_elbow_room]
-claim never uses choosing.has_elbow_room except [choosing.random_number]
+claim never uses choosing.has_elbow_room except [choosing.random_number, choosing.daily_number]
 claim never uses choosing.random_number except [succession.begin_at_random]
+claim never uses choosing.daily_number except [succession.begin_todays]
 claim never uses reign.Reign.new except [succession.saved_play]
 claim never uses reign.Reign.float except [succession.saved_play, game.float]
 claim never uses reign.Reign.proclaim except [succession.saved_play, game.proclaim]

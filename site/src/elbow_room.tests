@@ -1,5 +1,6 @@
 // The courts that the page picks, as they're revealed to the player.
-import test_tabs { BrowserTab, css, open_tab }
+import clock { FakeClock }
+import test_tabs { BrowserTab, css, open_tab, wait }
 
 import ./player { open_first_barony, pick, place, proclaim_blindly, revealed_ideals, text_of }
 import ./rules/realm { Realm }
@@ -37,6 +38,44 @@ test "another empire has elbow room, and isn't the one before it" {
     tab.click("Another empire")
     expect text_of(tab, "#court") != before
     expect_elbow_room(tab, :empire)
+  }
+}
+
+// This is 09:00 UTC on 12 January 2027.
+const january_12 = 1_799_744_400_000
+
+fn begin_todays(tab: BrowserTab) {
+  tab.click("New reign")
+  tab.click("Today’s kingdom")
+}
+
+test "two browsers get the same kingdom today, and asking again carries on with it" {
+  with Clock = FakeClock { ms: january_12 } {
+    (tab, friend) = (open_tab("/"), open_tab("/?realm=empire&court=3", browser: "friend"))
+    for player in [tab, friend] { begin_todays(player) }
+    pick(tab, 6, 6)
+    begin_todays(tab)
+    expect text_of(tab, "#court, #trials-left") == "Kingdom no. 20270174 | 51 trials left"
+    expect text_of(friend, "#court, #trials-left") == "Kingdom no. 20270174 | 52 trials left"
+    for player in [tab, friend] { expect_elbow_room(player, :kingdom) }
+    expect revealed_ideals(friend) == revealed_ideals(tab)
+  }
+}
+
+test "each day to the end of January has its own kingdom, with elbow room" {
+  set_time_limit(240s)
+  with Clock = FakeClock { ms: january_12 } {
+    var names = List<Text>()
+    for _ in 12..=31 {
+      tab = open_tab("/")
+      begin_todays(tab)
+      names.push(text_of(tab, "#court"))
+      expect_elbow_room(tab, :kingdom)
+      tab.close()
+      wait(24h)
+    }
+
+    expect Set.of(names).size == 20 and names.last() == "Kingdom no. 20270162"
   }
 }
 

@@ -7,7 +7,7 @@ import ./ceremony
 import ./controls
 import ./game
 import ./rules/annals { Annals }
-import ./rules/choosing { draw_count, random_number }
+import ./rules/choosing { daily_number, draw_count, random_number }
 import ./rules/court { CourtNumber }
 import ./rules/play { Play }
 import ./rules/realm { Realm }
@@ -51,10 +51,10 @@ pub fn begin_at_random(realm: Realm) -> Bool {
   begin(realm, random_number(realm, game.reign.number, Random.below(draw_count)))
 }
 
-// Everyone gets the same court on the same date, and its number is that date.
+// Everyone gets the same court on the same date.
 pub fn begin_todays() -> Bool {
   today = time.date(Clock.now() + 1m * Window.utc_offset_minutes())
-  begin(:kingdom, today.year * 10_000 + today.month * 100 + today.day)
+  begin(:kingdom, daily_number(today))
 }
 
 // This has a name of its own so that app.stet can claim when it's called.

@@ -115,12 +115,13 @@ test "a tab that missed the proclamation can't proclaim again" {
   expect text_of(tab, "#crowns") == "0 of 3 crowns" and tab.stored(:local, "annals") is none
 }
 
+// The tests begin on 1 March 2027, whose number is 20270332.
 test "a tab that missed the start of today's court carries on with it" {
   tab = open_first_barony()
-  save_unheard(tab, Saved { realm: :kingdom, number: 20_270_301, trials: [at(1, 1)] })
+  save_unheard(tab, Saved { realm: :kingdom, number: 20_270_332, trials: [at(1, 1)] })
   tab.click("New reign")
   tab.click("Today’s kingdom")
-  expect text_of(tab, "#court, #trials-left") == "Kingdom no. 20270301 | 51 trials left"
+  expect text_of(tab, "#court, #trials-left") == "Kingdom no. 20270332 | 51 trials left"
 }
 
 test "a tab that missed a new reign doesn't throw it away from under an old verdict" {
@@ -167,9 +168,9 @@ test "a reign that can't be saved goes on, and is saved once there's room" {
   tab.click("New reign")
   tab.click("Today’s kingdom")
   for tax in 0..3 { pick(tab, tax, 0) }
-  expect text_of(tab, "#court, #trials-left") == "Kingdom no. 20270301 | 49 trials left"
+  expect text_of(tab, "#court, #trials-left") == "Kingdom no. 20270332 | 49 trials left"
   tab.set_storage_full(false)
   pick(tab, 3, 0)
   tab.reload()
-  expect text_of(tab, "#court, #trials-left") == "Kingdom no. 20270301 | 48 trials left"
+  expect text_of(tab, "#court, #trials-left") == "Kingdom no. 20270332 | 48 trials left"
 }

@@ -1,5 +1,7 @@
 // Which court the game picks for the player. Saves and links rely on each number's court never
 // changing, so a crowded court is passed over, and not dealt differently.
+import time { Date }
+
 import ./chart { Circle }
 import ./court { CourtNumber, deal }
 import ./realm { Realm }
@@ -52,4 +54,27 @@ fn number_other_than(sitting: CourtNumber, draw: Int) -> CourtNumber {
   claim result != sitting and result <= last_random_number
 
   if draw + 1 == sitting { last_random_number } else { draw + 1 }
+}
+
+// The number of a date's kingdom is that date, such as 20270113, unless its court is crowded. The
+// spare numbers have days and months that no calendar does, so they're no other date's.
+pub fn daily_number(date: Date) -> CourtNumber {
+  spec plain = date.year * 10_000 + date.month * 100 + date.day
+  claim is_roomy(deal(:kingdom, result).circles)
+  claim date_behind(result) == (date.year, date.month, date.day)
+  claim if is_roomy(deal(:kingdom, plain).circles) { result == plain }
+
+  for extra_months in 0..=84 by 12 {
+    for extra_days in 0..=62 by 31 {
+      number = date.year * 10_000 + (date.month + extra_months) * 100 + date.day + extra_days
+      if has_elbow_room(:kingdom, number) { return number }
+    }
+  }
+
+  panic("slow/elbow_room.stet finds a court for every date")
+}
+
+// A daily number tells its year, month and day, so no two dates can share one.
+pub spec fn date_behind(number: Int) -> (Int, Int, Int) {
+  (number / 10_000, (number / 100 % 100 - 1) % 12 + 1, (number % 100 - 1) % 31 + 1)
 }
