@@ -98,6 +98,11 @@ canvas { display: block }
 
 #readout { color: var(--mist) }
 
+/* The desk can be longer than the window. The rest stays in view beside it, if there's room. */
+@media (width >= 66rem) and (height >= 30rem) {
+  .hall, .chart { position: sticky; top: 1rem }
+}
+
 /* In a middling window, the throne room lies down above the desk. */
 @media (width < 66rem) {
   .palace { --chart-size: clamp(19rem, min(100dvh - 6rem, 100vw - 22rem), 44rem) }

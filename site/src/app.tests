@@ -1,5 +1,5 @@
-import test_tabs { css, open_tab }
-import ./player { open_first_barony, pick, sit_through_reading, text_of }
+import test_tabs { BrowserTab, css, open_tab }
+import ./player { draft, open_first_barony, pick, sit_through_reading, text_of }
 
 with test_tabs
 
@@ -72,6 +72,31 @@ test "the throne and the chart fit on any common screen, either way up" {
     expect span <= F64(height) and not hall.overlaps(chart)
     expect not tab.overflows_horizontally(css("html, .desk"))
   }
+}
+
+fn is_in_view(tab: BrowserTab, target: Str, window_height: Int) -> Bool {
+  box = tab.bounding_box(target)
+  box.y >= 0.0 and box.y + box.height <= F64(window_height)
+}
+
+// The shorter window is what a browser's own bars leave of that screen.
+test "the chart stays in view while the tools under an empire's report are reached" {
+  set_time_limit(120s)
+  height = each(768, 640)
+  tab = open_tab("/?realm=empire&court=3")
+  tab.resize(1366, height)
+  pick(tab, 6, 6)
+  draft(tab, [(0, 0), (6, 8), (12, 3)])
+  tab.click("Ask the Vizier")
+  expect tab.count(css(".report[open] p")) == 3
+
+  tab.scroll_by(css(".vizier"), 0.0, 2000.0)
+  for target in ["Proclaim all three", css("#chart"), css("#readout"), css("#hall")] {
+    expect is_in_view(tab, target, height)
+  }
+
+  pick(tab, 12, 12)
+  expect text_of(tab, "#readout").starts_with("60% tax, 12 festival days.")
 }
 
 test "random play never breaks the page" {
