@@ -40,10 +40,11 @@ claim never uses Storage.set except [
 
 claim never uses succession.save_new except [succession.begin]
 
-claim never uses succession.begin except [
+claim never uses succession.begin except [succession.begin_picked, succession.begin_linked]
+
+claim never uses succession.begin_picked except [
   succession.begin_at_random,
   succession.begin_todays,
-  succession.begin_linked,
 ]
 
 claim never uses succession.begin_at_random except [RealmPicker, verdict_view.WhatNext]

@@ -7,8 +7,8 @@ import ./ceremony
 import ./controls
 import ./game
 import ./rules/annals { Annals }
-import ./rules/choosing { daily_number, draw_count, random_number }
-import ./rules/court { CourtNumber }
+import ./rules/choosing { daily_number, draw_count, is_roomy, random_number }
+import ./rules/court { CourtNumber, deal }
 import ./rules/play { Play }
 import ./rules/realm { Realm }
 import ./rules/saved { Saved }
@@ -48,13 +48,20 @@ pub fn write_in_annals() {
 }
 
 pub fn begin_at_random(realm: Realm) -> Bool {
-  begin(realm, random_number(realm, game.reign.number, Random.below(draw_count)))
+  begin_picked(realm, random_number(realm, game.reign.number, Random.below(draw_count)))
 }
 
 // Everyone gets the same court on the same date.
 pub fn begin_todays() -> Bool {
   today = time.date(Clock.now() + 1m * Window.utc_offset_minutes())
-  begin(:kingdom, daily_number(today))
+  begin_picked(:kingdom, daily_number(today))
+}
+
+// No court that the game picks has neighbors. Only a link can begin a reign in a crowded one.
+fn begin_picked(realm: Realm, number: CourtNumber) -> Bool {
+  proved require is_roomy(deal(realm, number).circles)
+
+  begin(realm, number)
 }
 
 // This has a name of its own so that app.stet can claim when it's called.
