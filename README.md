@@ -24,6 +24,15 @@ Two dots are *neighbors* if they're at most one step apart in tax and also in da
 
 These must always hold: no court that the game picks has two courtiers on neighboring dots, and everyone gets the same "Today's kingdom" on the same date.
 
+slow/elbow_room.stet goes through every random number, and every date in the years 0 to 9999. Each date has a court, and the realms have these to draw from:
+
+| | Barony | Duchy | Kingdom | Empire |
+|-|-|-|-|-|
+| Courts with elbow room | 78,725 | 72,061 | 50,722 | 25,848 |
+| Most that are passed over in a row | 10 | 9 | 13 | 35 |
+
+In Chromium on a desktop, picking an empire took about a millisecond, and 23 at the most in 300 tries.
+
 ## The Vizier
 
 "Ask the Vizier", or V, gets an audience, from the first trial until the proclamation. He reasons only from the trials. A court *fits* if each courtier is on a dot off the rim, shared or not, and every trial gets its height.
@@ -66,6 +75,7 @@ These are proved for every court and every order of moves, in site/src/rules.
 - **The height of a decree is exactly the number of circles that contain it, with edges inside.** That holds for every trial on record, and for each final decree as it's read out.
 - **Courtiers never move during a reign.** Its court is always the one that's dealt for its realm and number, and no move changes those.
 - **A court is dealt only if three decrees on the chart cover all of its members.** So any unfinished reign can still be won. Dealing always ends, and never panics.
+- **A court that's picked at random, or for a date, has no two ideals on neighboring dots.** A random number is never the one that it's told is sitting. A daily number follows from the date alone, is no other date's, and is the date itself if that court has room. That a court is always found is only tested and measured.
 - **A saved reign comes back as it was,** through its JSON too, with the same court, trials, heights, latest trial, map, decrees, audiences and report. A save that was edited by hand still gives a reign that keeps these rules, if it can be read at all, though an edited report is shown as it's written.
 - Each courtier's circle has the size that's listed for them, and its center is never on the chart's rim.
 - A new point is accepted as a trial exactly when the reign is unfinished and has trials left. A point that was tried before costs nothing.
@@ -87,10 +97,11 @@ These are proved for every court and every order of moves, in site/src/rules.
 These are proved of every handler and task on the page, by the claims in site/src/app.stet.
 
 - **The reign in play is replaced only when the player asks for another, or another tab has.** The page only ever builds a reign from the save. A new one is saved only by the dialog of realms, the buttons under the verdict, or the link that the page was opened with.
+- **A reign that's begun by the dialog of realms, or the buttons under the verdict, has no neighbors.** That a newcomer's barony has none is only tested.
 - A link replaces a reign only if the page found no work to lose, or the player agreed. A new reign is saved only if the page found that its court isn't the one in play.
 - A move or a new reign is saved only after the tab has looked for another tab's move, and found none.
 - A reign goes in the records only after a proclamation that was accepted.
-- The page deals a court only to build the saved reign. It floats or proclaims a decree only to do that, or in game.stet's own two moves, so no view can try one on a copy. It asks for the Vizier's report only in game.stet's own move.
+- The page deals a court only to build the saved reign, or to see if it has room while picking a new reign's number. It floats or proclaims a decree only to build the saved reign, or in game.stet's own two moves, so no view can try one on a copy. It asks for the Vizier's report only in game.stet's own move.
 
 Three more are in site/src/art. The number that's written on a coin is its trial's height. Each number on the gauge is written level with its own notch, with the throne's height among them. A label on the chart's axes is put under its own column, or beside its own row.
 
@@ -99,7 +110,7 @@ Three more are in site/src/art. The number that's written on a coin is its trial
 - They're about one version of the dealer. That it deals what it always has is only tested.
 - They end at the save's JSON, and say nothing of the browser's storage. If two tabs save within a few milliseconds, one move may be lost.
 - The page's claims say which functions may call which. They can't see what a var holds, or that it's a click that sets a view going. So it's only tested that the reign in play is the one that's saved, which every page test checks after each event. Finding the court in play and another tab's move is only tested too.
-- What the page hands to a rule is only tested, such as the realm that a reign is recorded under, the trials that the rings go by, or the dots that get a mark. So is the warning in the dialog of realms, and that a link asks again after catching up.
+- What the page hands to a rule is only tested, such as the local date, the number just played, the realm that a reign is recorded under, the trials that the rings go by, or the dots that get a mark. So is the warning in the dialog of realms, and that a link asks again after catching up.
 - No claim says what a view shows, or what a number looks like once it's painted.
 - They take Stet's libraries on trust, and its model of a page, which is experimental. They suppose that memory doesn't run out.
 
@@ -108,11 +119,12 @@ Three more are in site/src/art. The number that's written on a coin is its trial
 Page tests play the game by pointer, touch and keys, with interrupted gestures and full storage. They read back its words and figures, and pixels of the throne, the circles and the markers. These are only tested too:
 
 - That old saves and links keep their courts. rules/pinned.tests pins 400 courts in each realm. One of each is also opened by its link in the browser, as is a save in the first release's layout.
+- That two browsers get the same "Today's kingdom", and that asking again carries on with it. Five dates' numbers are pinned.
 - That tabs agree. Two take turns, ask the Vizier and reload against a plain model, and one that missed another's save has to catch up.
 - That only the total is shown. Two courts that give the same heights have the same words and the same sampled pixels, before and after an audience, until the proclamation.
 - The rules for pointing, above. The pointer is compared with the painted pixels on crowded charts, in four windows, and all the way round a shield's edge. Every portrait's and shield's place is tried against every dot's center.
 - That a double click or tap leaves the reign as one press would, on the chart, the crosses and the dialogs' buttons, and that no dialog opens with the focus on something that changes it.
-- That the throne and the chart fit together on eleven sizes of screen, either way up.
+- That the throne and the chart fit together on eleven sizes of screen, either way up, and stay in view while an empire's tools are reached at 1366 by 768.
 - The painted digits, which are read back by their shapes: 0 to 4 on each look of coin and on the lit lamp, and 0 to 6 on the gauge's other lamps. The shields' numerals are read by their strokes.
 - The Vizier's words, his price and the tally. His marks are read back from the pixels, on a phone and on top of portraits and shields too. His reports are also compared with a plain list of every fitting court, in eight courts of each realm.
 - That neither his marks nor a star hides a height, and that no coin covers a motto.
@@ -124,7 +136,7 @@ The characters, and how the chart's labels look, were checked only by eye. The s
 
 - The chart has 13 by 13 points, for taxes of 0 to 60% and 0 to 12 festival days. A radius is counted in steps between points, and each courtier's is known.
 - Trials are limited. The limits and pars are in rules/realm.stet, and nothing promises that a given court can be mapped within them.
-- The dealer looks for a court in which no two ideals are the same, and which needs all three decrees (two, in a barony). After 200 tries it takes any that can be won.
+- The dealer looks for a court in which no two ideals are the same, and which needs all three decrees (two, in a barony). After 200 tries it takes any that can be won. It knows nothing of elbow room.
 - The Vizier takes the same three decrees in another order as the same draft. His report can be folded away, to bring the tools back into a short window.
 - Where the throne, the chart and the desk stand side by side, the throne and the chart stay in view while a long desk is scrolled.
 - A map is true if it gives the right height at every point.
@@ -136,7 +148,7 @@ The characters, and how the chart's labels look, were checked only by eye. The s
 
 | In site/src | What's there |
 |-|-|
-| rules/ | The rules and their claims, with no vars or views. play holds the reign, the player's map and the audiences, and every move goes through it. vizier makes a report, from the searches in reckoning |
+| rules/ | The rules and their claims, with no vars or views. play holds the reign, the player's map and the audiences, and every move goes through it. choosing picks the number of a court with elbow room. vizier makes a report, from the searches in reckoning |
 | art/ | The drawing of the chart and the throne room, on 2D canvases. chart_layout places the marks and outline shapes the shield, for both the drawing and the pointer |
 | game, ceremony, succession | The reign in play, its final reading, and saving or replacing it |
 | controls, double_press, keys, sharing, sound | Input, links and noises |
