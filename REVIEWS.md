@@ -1,0 +1,27 @@
+# Reviews
+
+## 9 January 2027, after "Give the courtiers some elbow room"
+
+**No bug was found.** A dot is written as (tax in percent, days).
+
+### What was tried
+
+The built site was played in Chromium. Touch was emulated, and no other browser was tried.
+
+- 104 whole reigns from "New reign", in all four realms, against a separate model. Every height, warning, crown and record agreed, at par and one over it too, and no court had neighbors. The 78 reports below an empire matched a list of every fitting court.
+- 60 empires with bunched or lined-up trials. The Vizier always answered, within half a second.
+- "Today's kingdom" in six time zones, around midnight, on a leap day and after the clocks change.
+- Bad links, broken and edited saves, full and blocked storage, two tabs and a frozen tab.
+- Double taps where a dialog's button lies over "Proclaim all three" or a courtier's cross, a held Enter, a drag off the chart, a circle lifted and put back, and 1,400 random presses, keys, scrolls and reloads.
+- An empire with a report open, in 13 windows from 320 by 568 to 1920 by 1080.
+
+### For the owner to decide
+
+Each of these was seen, and may be what's wanted.
+
+1. **A link's question can outlive the reign that it asked about.** With a trial made, open a link to another court in a second tab, and leave its question open. In the first tab, begin an empire and make a trial. "Take it" in the second tab now abandons that empire for good, without asking again.
+2. **A ring can mark a place that the trials rule out.** In Barony no. 1, try (5, 6), (20, 3), (50, 10) and (35, 10), and choose the Jester. Every dot off the rim has a ring, and the desk says "Rings mark where it could still be". Put him on the ring at (50, 3), and the Vizier says that he can't be there. Rings go only by trials that pleased nobody or everybody.
+3. **A court that's been revealed can be won again for the records.** Finish a barony, press "Another barony", and open the first one's link. Drawing it from memory earns three crowns with no trials, and another win.
+4. **A save that can't be read is passed over in silence.** The page shows a fresh Barony no. 1. Only a save that was damaged by hand did this.
+5. **In a window under 1056 pixels wide, the tools still scroll the chart away.** At 1024 by 768, scrolling to "Proclaim all three" under an empire's report leaves less than half of the chart in view.
+6. **Two numbers can deal the same court,** as Barony no. 26 and no. 36411 do. So "never the one just played" holds for the number, and by calculation about one new barony in 770,000 repeats the last court. README.md's table counts numbers. They deal 74,871 different baronies and 71,960 duchies, and no kingdom or empire twice.
