@@ -28,7 +28,7 @@ slow/elbow_room.stet goes through every random number, and every date in the yea
 
 | | Barony | Duchy | Kingdom | Empire |
 |-|-|-|-|-|
-| Courts with elbow room | 78,725 | 72,061 | 50,722 | 25,848 |
+| Numbers whose court has elbow room | 78,725 | 72,061 | 50,722 | 25,848 |
 | Most that are passed over in a row | 10 | 9 | 13 | 35 |
 
 In Chromium on a desktop, picking an empire took about a millisecond, and 23 at the most in 300 tries.
@@ -75,41 +75,41 @@ These are proved for every court and every order of moves, in site/src/rules.
 - **The height of a decree is exactly the number of circles that contain it, with edges inside.** That holds for every trial on record, and for each final decree as it's read out.
 - **Courtiers never move during a reign.** Its court is always the one that's dealt for its realm and number, and no move changes those.
 - **A court is dealt only if three decrees on the chart cover all of its members.** So any unfinished reign can still be won. Dealing always ends, and never panics.
-- **A court that's picked at random, or for a date, has no two ideals on neighboring dots.** A random number is never the one that it's told is sitting. A daily number follows from the date alone, is no other date's, and is the date itself if that court has room. That a court is always found is only tested and measured.
+- **A court that's picked at random, or for a date, has no two ideals on neighboring dots.** A random number is never the one just played, though two numbers can deal the same court. A daily number follows from the date alone, is no other date's, and is the date itself if that court has room. That a court is always found is only tested and measured.
 - **A saved reign comes back as it was,** through its JSON too, with the same court, trials, heights, latest trial, map, decrees, audiences and report. A save that was edited by hand still gives a reign that keeps these rules, if it can be read at all, though an edited report is shown as it's written.
 - Each courtier's circle has the size that's listed for them, and its center is never on the chart's rim.
 - A new point is accepted as a trial exactly when the reign is unfinished and has trials left. A point that was tried before costs nothing.
 - Placing a courtier moves nobody else, and only those at court can be on the map. Once the draft is proclaimed, neither it nor the map can change.
-- A reign has work to lose exactly when it's unfinished, and beginning its court afresh wouldn't give it all back. So a trial, a circle or a drafted decree is enough.
-- A reign is won, and earns a crown, exactly when its three decrees please everyone. It can be proclaimed only once, and it doesn't hand over its court or name who's pleased until then.
+- A reign has *work to lose* exactly when it's unfinished and has a trial, a circle, a drafted decree or an audience.
+- A reign is won, and earns a crown, exactly when its three decrees please everyone. It can be proclaimed only once. Until then, it neither reveals its court nor names who's pleased.
 - A win earns another crown exactly when the map gives the right height at every point, which it does if everyone was found. It earns another exactly when the trials and the audiences together are within par.
-- Every loss has stars, and no other reign does. There are at most three, each pleases someone, and together they please everyone.
-- The courtiers that a decree is said to please are exactly those whose circles hold it. The forecast leaves out exactly those whose drawn circles hold none of the draft, or who aren't on the map. With everyone found, it foretells the verdict.
+- After a loss, and only then, stars mark decrees that would have won. There are at most three, each pleases someone, and together they please everyone.
+- The courtiers that a decree is said to please are exactly those whose circles hold it. The forecast above the drafted decrees leaves out exactly those whose drawn circles hold none of them, or who aren't on the map. With everyone found, it foretells the verdict.
 - Recording a reign adds one to its realm's reigns, and to its wins if it earned a crown. It keeps the best number of crowns, and leaves the other realms alone. It never panics, and a count that was edited up to its limit stays there.
-- A trial counts as explained exactly when the circles that it's compared with give its height.
-- The check behind the rings, which mark where a circle could still be, never rules out the true place.
-- **Any report that the Vizier gives is exactly as described above:** whom he names, the nearest dot with its ties, the dots in doubt, and who may be left out. That he gives one at all, and in time, is only tested and measured.
-- **He's never wrong.** A map that he calls true is true, decrees that he calls safe win, and a map with everyone found is never corrected.
+- A trial counts as explained exactly when it lies in as many of the map's circles as its height.
+- The rings, which hint at where a circle could be, never leave out its true place. They may also mark places that the trials rule out.
+- **The Vizier's report is exactly as described above, for the trials that he's shown:** whom he names, the nearest dot with its ties, the dots in doubt, and who may be left out. That he's shown every trial is only tested. That he answers at all, and in time, is only tested and measured.
+- **He's never wrong** about the map and the decrees as he saw them. A map that he calls true is true, decrees that he calls safe win, and a map with everyone found is never corrected.
 - **He never peeks.** Two courts of a realm that were played alike, and gave the same heights, get the same report, or both get none.
-- **Asking him changes no trial, height, circle or decree.** He refuses exactly when there's no trial yet or the reign is over. A new report adds one audience, and nothing else does. Asking is free if his last report is current, and changes nothing if he can't tell.
+- **Asking him changes no trial, height, circle or decree.** He refuses exactly when there's no trial yet or the reign is over. A new report adds one audience, and nothing else does. Asking is free if his last report is current, and changes nothing if he can't tell. Telling whether it's current is only tested.
 - No other move changes his report, but the proclamation, which removes it. The marked dots are exactly those that he had in doubt and that haven't been tried.
 
 These are proved of every handler and task on the page, by the claims in site/src/app.stet.
 
-- **The reign in play is replaced only when the player asks for another, or another tab has.** The page only ever builds a reign from the save. A new one is saved only by the dialog of realms, the buttons under the verdict, or the link that the page was opened with.
-- **A reign that's begun by the dialog of realms, or the buttons under the verdict, has no neighbors.** That a newcomer's barony has none is only tested.
+- **The reign in play is replaced only when the player asks for another, in this tab or any other.** The page only ever builds a reign from the save. A new one is saved only by the dialog of realms, the buttons under the verdict, or the link that the page was opened with.
+- **The dialog of realms, and the buttons under the verdict, ask only for courts with no neighbors.** That a newcomer's barony has none is only tested.
 - A link replaces a reign only if the page found no work to lose, or the player agreed. A new reign is saved only if the page found that its court isn't the one in play.
 - A move or a new reign is saved only after the tab has looked for another tab's move, and found none.
-- A reign goes in the records only after a proclamation that was accepted.
-- The page deals a court only to build the saved reign, or to see if it has room while picking a new reign's number. It floats or proclaims a decree only to build the saved reign, or in game.stet's own two moves, so no view can try one on a copy. It asks for the Vizier's report only in game.stet's own move.
+- A reign goes in the records only after a proclamation that was accepted. That it goes in exactly once is only tested.
+- The page can't peek. It deals a court only to restore the saved reign, or to check a new one for elbow room. It tries a decree, proclaims or asks the Vizier only in a real move, or to restore the saved reign.
 
-Three more are in site/src/art. The number that's written on a coin is its trial's height. Each number on the gauge is written level with its own notch, with the throne's height among them. A label on the chart's axes is put under its own column, or beside its own row.
+Three more are in site/src/art. The number that's written on a coin is its trial's height. Each number on the gauge is written level with its own notch. A label on the chart's axes is put under its own column, or beside its own row. That the throne is drawn at the right notch, with that notch's lamp lit, is only tested.
 
 ### Where the proofs stop
 
 - They're about one version of the dealer. That it deals what it always has is only tested.
 - They end at the save's JSON, and say nothing of the browser's storage. If two tabs save within a few milliseconds, one move may be lost.
-- The page's claims say which functions may call which. They can't see what a var holds, or that it's a click that sets a view going. So it's only tested that the reign in play is the one that's saved, which every page test checks after each event. Finding the court in play and another tab's move is only tested too.
+- The page's claims say only which steps may lead to which. So it's only tested that a new reign gets the very court that was picked or linked to, that it takes a click to begin one, and that the reign in play is the one that's saved. So is noticing that a court is already in play, or that another tab has moved.
 - What the page hands to a rule is only tested, such as the local date, the number just played, the realm that a reign is recorded under, the trials that the rings go by, or the dots that get a mark. So is the warning in the dialog of realms, and that a link asks again after catching up.
 - No claim says what a view shows, or what a number looks like once it's painted.
 - They take Stet's libraries on trust, and its model of a page, which is experimental. They suppose that memory doesn't run out.
