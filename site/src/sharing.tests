@@ -1,4 +1,4 @@
-import test_tabs { css, open_tab }
+import test_tabs { BrowserTab, css, open_tab }
 
 import ./player { draft, open_first_barony, pick, text_of }
 import ./rules/pinned { pinned_courts }
@@ -84,4 +84,71 @@ test "an old link gives the court that it always did" {
   tab.reload()
   expect tab.texts(css(".whereabouts"))
     == pinned.ideals.map(ideal => "Hid at {ideal.describe_briefly()}")
+}
+
+const link_to_duchy = "/?realm=duchy&court=77"
+
+fn question_in(tab: BrowserTab) -> Text { text_of(tab, "dialog p") }
+
+// The first tab has made a trial, and the second is asking whether to abandon it.
+fn open_with_a_question() -> (BrowserTab, BrowserTab) {
+  first = open_first_barony()
+  pick(first, 5, 5)
+  second = open_tab(link_to_duchy)
+  for tab in [first, second] { tab.set_frame_rate(4) }
+  (first, second)
+}
+
+fn begin_an_empire(tab: BrowserTab) {
+  tab.click("New reign")
+  tab.click(css(".realm", showing: "Empire"))
+}
+
+test "a link's question names the reign that would be lost" {
+  (_, second) = open_with_a_question()
+  expect question_in(second) == "This abandons your reign in Barony no. 1."
+}
+
+test "a link asks again about an empire that was begun while its question was open" {
+  set_time_limit(120s)
+  answer = each("Keep my reign", "Take it")
+  (first, second) = open_with_a_question()
+  begin_an_empire(first)
+  pick(first, 6, 6)
+  empire = text_of(first, "#court")
+  second.click("Take it")
+  expect text_of(first, "#court") == empire and empire.starts_with("Empire no. ")
+  expect question_in(second) == "This abandons your reign in {empire}."
+
+  second.click(answer)
+  kept = if answer == "Take it" {
+    "Duchy no. 77 | 44 trials left"
+  } else {
+    "{empire} | 59 trials left"
+  }
+
+  for tab in [first, second] {
+    expect text_of(tab, "#court, #trials-left, dialog") == kept
+    tab.reload()
+    expect text_of(tab, "#court, #trials-left, dialog") == kept
+  }
+}
+
+test "a link asks again after a trial that was made while its question was open" {
+  set_time_limit(120s)
+  (first, second) = open_with_a_question()
+  pick(first, 6, 6)
+  second.click("Take it")
+  expect text_of(first, "#court, #trials-left") == "Barony no. 1 | 34 trials left"
+  expect question_in(second) == "This abandons your reign in Barony no. 1."
+}
+
+test "a link asks only once if the other tab did nothing, or has no work to lose" {
+  set_time_limit(120s)
+  (first, second) = open_with_a_question()
+  if each(false, true) { begin_an_empire(first) }
+  second.click("Take it")
+  for tab in [first, second] {
+    expect text_of(tab, "#court, #trials-left, dialog") == "Duchy no. 77 | 44 trials left"
+  }
 }
