@@ -61,6 +61,12 @@ claim before succession.begin_linked(_, _) {
   play.Play.has_work_to_lose returned false or dialog.confirm returned true
 }
 
+// The work that it throws away is the very work that it asked about, whatever happened meanwhile.
+claim before succession.begin_linked(_, _) {
+  not game.play.has_work_to_lose()
+    or (any sharing.agrees_to_take(_, _, losing) returned true { losing == game.play })
+}
+
 // Asking for the court that's in play never wipes its reign.
 claim before succession.save_new(realm, number) {
   succession.is_sitting(realm, number) returned false

@@ -7,6 +7,7 @@ import widgets/toasts
 import ./ceremony
 import ./game
 import ./rules/court { CourtNumber }
+import ./rules/play { Play }
 import ./rules/realm { Realm }
 import ./succession
 import ./wording { trials_and_audiences }
@@ -42,15 +43,18 @@ pub fn follow_link() {
 
   // A tab that had to catch up asks again, since the answer was about a reign that's gone.
   while not succession.is_sitting(realm, number) {
-    if game.play.has_work_to_lose() and not await agrees_to_take(realm, number) { return }
+    if game.play.has_work_to_lose() and not await agrees_to_take(realm, number, game.play) {
+      return
+    }
+
     if succession.begin_linked(realm, number) { return }
   }
 }
 
-fn agrees_to_take(realm: Realm, number: CourtNumber) -> Bool {
+fn agrees_to_take(realm: Realm, number: CourtNumber, losing: Play) -> Bool {
   await dialog.confirm(
     "Take the throne of {realm.title} no. {number}?",
-    detail: "This abandons the reign that you’re in.",
+    detail: "This abandons your reign in {losing.reign.realm.title} no. {losing.reign.number}.",
     accept: "Take it",
     decline: "Keep my reign",
   )

@@ -1,7 +1,13 @@
+import json
+import random
 import test_tabs { BrowserTab, css, open_tab }
 
-import ./player { draft, open_first_barony, pick, text_of }
+import ./player { draft, open_first_barony, open_saved, pick, text_of }
+import ./rules/counsel { Counsel }
 import ./rules/pinned { pinned_courts }
+import ./rules/samples { at }
+import ./rules/saved { Saved }
+import ./rules/sketch { Sketch }
 
 with test_tabs
 
@@ -151,4 +157,73 @@ test "a link asks only once if the other tab did nothing, or has no work to lose
   for tab in [first, second] {
     expect text_of(tab, "#court, #trials-left, dialog") == "Duchy no. 77 | 44 trials left"
   }
+}
+
+// Each is a save that another tab might write, with its name if a link has to ask about it.
+fn other_saves() -> List<(Saved, Text?)> {
+  tried = Saved { trials: [at(5, 5)], latest: at(5, 5) }
+  var mapped = tried
+  mapped.sketch.place(:jester, at(3, 3))
+  drafted = Saved { ..tried, sketch: Sketch { draft: [at(0, 0), at(1, 0), at(2, 0)] } }
+  [
+    (tried, "Barony no. 1"),
+    (Saved { ..tried, trials: [at(6, 6), at(5, 5)] }, "Barony no. 1"),
+    (mapped, "Barony no. 1"),
+    (drafted, "Barony no. 1"),
+    (Saved { ..tried, counsel: Counsel { audiences: 1 } }, "Barony no. 1"),
+    (Saved { ..tried, number: 2 }, "Barony no. 2"),
+    (Saved { ..tried, realm: :empire }, "Empire no. 1"),
+    (Saved { ..drafted, is_proclaimed: true }, none),
+    (Saved { realm: :empire }, none),
+    (Saved { ..tried, realm: :duchy, number: 77 }, none),
+  ]
+}
+
+// A tab that's frozen doesn't hear of a save, and so can't know of one that's gone when it wakes.
+test "whatever another tab saves, heard or not, a link takes only the reign that it asked about" {
+  set_time_limit(120s)
+  var rng = random.new(each(1, 2, 3))
+  saves = other_saves()
+  tab = open_saved(saves[0].0)
+  for _ in 0..6 {
+    var standing = rng.below(7)
+    tab.store(:local, "reign", json.encode(saves[standing].0))
+    tab.visit(link_to_duchy)
+    tab.set_frame_rate(4)
+    while saves[standing].1 is some(name) {
+      expect tab.stored(:local, "reign") == json.encode(saves[standing].0)
+      expect question_in(tab) == "This abandons your reign in {name}."
+      asked_about = copy standing
+      var has_heard_a_move = false
+      for _ in 0..rng.below(4) {
+        standing = if rng.below(3) == 0 { asked_about } else { rng.below(saves.size) }
+        is_heard = rng.below(2) == 0
+        tab.store(:local, "reign", json.encode(saves[standing].0), is_heard: is_heard)
+        if is_heard and standing != asked_about { has_heard_a_move = true }
+      }
+
+      tab.click("Take it")
+      if standing == asked_about and not has_heard_a_move { break }
+    }
+
+    trials_left = if saves[standing].0.number == 77 { 43 } else { 44 }
+    expect text_of(tab, "#court, #trials-left, dialog")
+      == "Duchy no. 77 | {trials_left} trials left"
+  }
+}
+
+test "a second press on Take it doesn't answer the question that the first one brought up" {
+  tab = open_saved(other_saves()[0].0)
+  tab.visit(link_to_duchy)
+  tab.store(:local, "reign", json.encode(other_saves()[1].0))
+  match each("mouse", "finger", "key") {
+    "mouse" => tab.double_click("Take it")
+    "finger" => for _ in 0..2 { tab.tap("Take it") }
+    else => {
+      tab.press_in("Take it", "enter")
+      tab.press("enter")
+    }
+  }
+
+  expect text_of(tab, "#court, #trials-left") == "Barony no. 1 | 34 trials left"
 }
