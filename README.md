@@ -15,6 +15,12 @@ It's written in Stet, whose pages are experimental, and it has been tried only i
     stet prove          # proves the claims
     stet release        # writes the site to site/dist
 
+## Links
+
+A link to another court asks first, and names what would be lost: "This abandons your reign in Barony no. 1." If another tab has made a move or begun a reign since then, "Take it" loses nothing, and asks again about the reign as it now stands. There's no question if there's no work to lose, or if the linked court is already in play.
+
+This must always hold: a link never throws away work done after its question appeared, without asking again.
+
 ## Elbow room
 
 Two dots are *neighbors* if they're at most one step apart in tax and also in days, so diagonals count. The game passes over any court in which two ideals are neighbors. It does that by its choice of number, and each number deals the court that it always has. So an old save or link keeps its court, even a crowded one. The player may still draw circles on neighboring dots, and the Vizier still allows for them.
@@ -98,7 +104,8 @@ These are proved of every handler and task on the page, by the claims in site/sr
 
 - **The reign in play is replaced only when the player asks for another, in this tab or any other.** The page only ever builds a reign from the save. A new one is saved only by the dialog of realms, the buttons under the verdict, or the link that the page was opened with.
 - **The dialog of realms, and the buttons under the verdict, ask only for courts with no neighbors.** That a newcomer's barony has none is only tested.
-- A link replaces a reign only if the page found no work to lose, or the player agreed. A new reign is saved only if the page found that its court isn't the one in play.
+- **A link replaces a reign only if it has no work to lose, or if the player agreed to a question about that very reign, exactly as it stands.**
+- A new reign is saved only if the page found that its court isn't the one in play.
 - A move or a new reign is saved only after the tab has looked for another tab's move, and found none.
 - A reign goes in the records only after a proclamation that was accepted. That it goes in exactly once is only tested.
 - The page can't peek. It deals a court only to restore the saved reign, or to check a new one for elbow room. It tries a decree, proclaims or asks the Vizier only in a real move, or to restore the saved reign.
@@ -110,7 +117,7 @@ Three more are in site/src/art. The number that's written on a coin is its trial
 - They're about one version of the dealer. That it deals what it always has is only tested.
 - They end at the save's JSON, and say nothing of the browser's storage. If two tabs save within a few milliseconds, one move may be lost.
 - The page's claims say only which steps may lead to which. So it's only tested that a new reign gets the very court that was picked or linked to, that it takes a click to begin one, and that the reign in play is the one that's saved. So is noticing that a court is already in play, or that another tab has moved.
-- What the page hands to a rule is only tested, such as the local date, the number just played, the realm that a reign is recorded under, the trials that the rings go by, or the dots that get a mark. So is the warning in the dialog of realms, and that a link asks again after catching up.
+- What the page hands to a rule is only tested, such as the local date, the number just played, the realm that a reign is recorded under, the trials that the rings go by, or the dots that get a mark. So are the warning in the dialog of realms, the words of a link's question, and that it asks again instead of giving up.
 - No claim says what a view shows, or what a number looks like once it's painted.
 - They take Stet's libraries on trust, and its model of a page, which is experimental. They suppose that memory doesn't run out.
 
@@ -120,7 +127,7 @@ Page tests play the game by pointer, touch and keys, with interrupted gestures a
 
 - That old saves and links keep their courts. rules/pinned.tests pins 400 courts in each realm. One of each is also opened by its link in the browser, as is a save in the first release's layout.
 - That two browsers get the same "Today's kingdom", and that asking again carries on with it. Five dates' numbers are pinned.
-- That tabs agree. Two take turns, ask the Vizier and reload against a plain model, and one that missed another's save has to catch up.
+- That tabs agree. Two take turns, ask the Vizier and reload against a plain model, and one that missed another's save has to catch up. Saves are drawn at random while a link's question is open, and its tab hears only some of them.
 - That only the total is shown. Two courts that give the same heights have the same words and the same sampled pixels, before and after an audience, until the proclamation.
 - The rules for pointing, above. The pointer is compared with the painted pixels on crowded charts, in four windows, and all the way round a shield's edge. Every portrait's and shield's place is tried against every dot's center.
 - That a double click or tap leaves the reign as one press would, on the chart, the crosses and the dialogs' buttons, and that no dialog opens with the focus on something that changes it.
@@ -141,7 +148,8 @@ The characters, and how the chart's labels look, were checked only by eye. The s
 - Where the throne, the chart and the desk stand side by side, the throne and the chart stay in view while a long desk is scrolled.
 - A map is true if it gives the right height at every point.
 - The throne is at no notches before the first trial. It stays at the last decree's height even after a loss, when it's the monarch who goes in the moat.
-- One reign is saved at a time, and all tabs share it. A tab that missed another's move catches up when it's next played, says so, and drops the move or the choice of realm that was made on the old reign. A link asks again. An abandoned reign isn't counted as a loss, and a link replaces a finished one without asking.
+- One reign is saved at a time, and all tabs share it. A tab that missed another's move catches up when it's next played, says so, and drops the move or the choice of realm that was made on the old reign. An abandoned reign isn't counted as a loss, and a link replaces a finished one without asking.
+- A link asks again even after moves that undo each other, unless its tab was frozen and heard none of them.
 - A court follows from its realm and number, so the secret isn't safe from someone who runs the dealer, or who plays the same court twice, which counts in the records again. A change to the dealer would change the courts of saved reigns and old links, so the tests refuse one.
 
 ## The code

@@ -41,13 +41,16 @@ pub fn follow_link() {
     CourtNumber.of(number_text.to_int() else 0),
   ) else return toasts.show("That link doesn’t name a court.", kind: :error)
 
-  // A tab that had to catch up asks again, since the answer was about a reign that's gone.
-  while not succession.is_sitting(realm, number) {
-    if game.play.has_work_to_lose() and not await agrees_to_take(realm, number, game.play) {
-      return
-    }
-
-    if succession.begin_linked(realm, number) { return }
+  // An answer is about the reign as it stood at the question. If another tab has moved since, even
+  // by moves that undo each other, this starts over with the reign as it now stands.
+  loop {
+    _ = succession.catch_up()
+    if succession.is_sitting(realm, number) { return }
+    losing = copy game.play
+    resumed_before = copy succession.times_resumed
+    if losing.has_work_to_lose() and not await agrees_to_take(realm, number, losing) { return }
+    has_moved = game.play != losing or succession.times_resumed != resumed_before
+    if not has_moved and succession.begin_linked(realm, number) { return }
   }
 }
 

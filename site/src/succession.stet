@@ -21,6 +21,9 @@ live saved = storage.slot("reign", Saved {}, on.outside_change: resume())
 
 pub live annals = storage.slot("annals", Annals {})
 
+// This goes up whenever the reign is taken afresh from the save, as it is after another tab's move.
+pub var times_resumed = 0
+
 // So no move is left unsaved, and nothing puts another reign in play by some other way.
 tested claim game.play == saved_play()
 
@@ -83,6 +86,7 @@ pub fn is_sitting(realm: Realm, number: CourtNumber) -> Bool {
 }
 
 pub fn resume() {
+  @times_resumed += 1
   ceremony.stop()
   controls.reset()
   game.restore()
