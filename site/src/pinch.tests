@@ -1,7 +1,8 @@
 // Two fingers on the chart make no move.
-import test_tabs { BrowserTab }
+import random
+import test_tabs { BrowserTab, css, wait }
 
-import ./player { chart, open_first_barony, pixel, place, text_of }
+import ./player { chart, draft, open_first_barony, pixel, place, text_of }
 
 with test_tabs
 
@@ -58,4 +59,81 @@ test "a second finger sends a dragged circle back, and nothing is a move until b
     expect text_of(tab, "#trials-left") == "36 trials left"
     tab.reload()
   }
+}
+
+// These are a portrait, a shield, two bare dots, and the chart's margin, where there's no dot.
+const spots: List<(F64, F64)> = [(9.0, 9.0), (2.0, 10.0), (4.0, 4.0), (11.0, 1.0), (-1.5, 6.0)]
+
+// Each of these ends a press, though its finger stays down.
+const interruptions: List<Text> = ["escape", "t", "m", "d", "2", "tab"]
+
+test "whatever fingers do once two are down, the reign is as it was, and one finger then works" {
+  set_time_limit(120s)
+  var rng = random.new(each(1, 2, 3))
+  tab = open_on_phone()
+  place(tab, "Jester", 9, 9)
+  draft(tab, [(2, 10)])
+  for round in 0..8 {
+    before = tab.stored(:local, "reign")
+    tab.press(["t", "1", "2", "d"][rng.below(4)])
+    put_down(tab, 1, spots[rng.below(spots.size)])
+    if rng.below(2) == 0 { slide(tab, 1, spots[rng.below(spots.size)]) }
+    if rng.below(4) == 0 { tab.press(interruptions[rng.below(interruptions.size)]) }
+    put_down(tab, 2, spots[rng.below(spots.size)])
+
+    var down: List<Int> = [1, 2]
+    for _ in 0..rng.below(9) {
+      (finger, spot) = (1 + rng.below(3), spots[rng.below(spots.size)])
+      if not down.has(finger) {
+        put_down(tab, finger, spot)
+        down.push(finger)
+      } else if rng.below(3) == 0 {
+        slide(tab, finger, spot)
+      } else if down.size > 1 {
+        tab.finger_up(finger: finger)
+        down.retain(other => other != finger)
+      } else {
+        tab.press(interruptions[rng.below(interruptions.size)])
+      }
+    }
+
+    // The last finger leaves from the very dot that's tapped next.
+    rng.shuffle(edit down)
+    dot = (F64(round), 7.0)
+    slide(tab, down[down.size - 1], dot)
+    if rng.below(4) == 0 {
+      tab.cancel_touch()
+    } else {
+      for finger in down { tab.finger_up(finger: finger) }
+    }
+
+    expect tab.stored(:local, "reign") == before
+
+    tab.press("t")
+    put_down(tab, 1, dot)
+    tab.finger_up()
+    expect text_of(tab, "#trials-left") == "{35 - round} trials left"
+    wait(1s)
+  }
+}
+
+test "a finger that rests beside the chart doesn't count, until it slides onto it" {
+  (resting, is_slid) = (each("#readout", "#hall", "h1"), each(false, true))
+  tab = open_on_phone()
+  put_down(tab, 1, (4.0, 4.0))
+  tab.finger_down(css(resting), 100.0, 10.0, finger: 2)
+  if is_slid { slide(tab, 2, (6.0, 6.0)) }
+  for finger in [1, 2] { tab.finger_up(finger: finger) }
+  expect text_of(tab, "#trials-left") == if is_slid { "36 trials left" } else { "35 trials left" }
+}
+
+test "fingers that lift behind a dialog don't leave the chart dead" {
+  tab = open_on_phone()
+  for finger in [1, 2] { put_down(tab, finger, spots[finger]) }
+  tab.press_in("How to rule", "enter")
+  for finger in [1, 2] { tab.finger_up(finger: finger) }
+  tab.press("escape")
+  put_down(tab, 1, (6.0, 6.0))
+  tab.finger_up()
+  expect text_of(tab, "#trials-left") == "35 trials left"
 }
