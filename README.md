@@ -71,8 +71,11 @@ A portrait or a shield that would hide something on its dot is drawn small, besi
 - Everywhere else, the nearest dot is meant. The Vizier's marks and the stars make no difference.
 - A press that never leaves its dot, or what shows of that dot's portrait and shield, is a click on that dot. Once it has left them it's a drag, and follows the nearest dot, whatever it passes over.
 - The second half of a double click or tap isn't a click, on the chart or on a decree's cross. It can still become a drag.
+- Once two fingers are on the chart together, nothing that they do is a move, until every finger has lifted. A circle that was being dragged goes back, and the chart doesn't zoom. A finger beside the chart counts only once it slides onto it.
 
 So dragging a portrait moves that courtier and nobody else, and a click on a portrait or a shield never acts on another dot. No mark covers the center of another dot, so each can always be picked there.
+
+This must always hold: two fingers on the chart never change the reign.
 
 ## The rules, and what's proved
 
@@ -130,6 +133,7 @@ Page tests play the game by pointer, touch and keys, with interrupted gestures a
 - That tabs agree. Two take turns, ask the Vizier and reload against a plain model, and one that missed another's save has to catch up. Saves are drawn at random while a link's question is open, and its tab hears only some of them.
 - That only the total is shown. Two courts that give the same heights have the same words and the same sampled pixels, before and after an audience, until the proclamation.
 - The rules for pointing, above. The pointer is compared with the painted pixels on crowded charts, in four windows, and all the way round a shield's edge. Every portrait's and shield's place is tried against every dot's center.
+- That two fingers never change the reign, and that one works straight afterward. Gestures of up to three are drawn at random, with every tool. Touch is emulated, and no real phone was tried.
 - That a double click or tap leaves the reign as one press would, on the chart, the crosses and the dialogs' buttons, and that no dialog opens with the focus on something that changes it.
 - That the throne and the chart fit together on eleven sizes of screen, either way up, and stay in view while an empire's tools are reached at 1366 by 768.
 - The painted digits, which are read back by their shapes: 0 to 4 on each look of coin and on the lit lamp, and 0 to 6 on the gauge's other lamps. The shields' numerals are read by their strokes.
@@ -159,7 +163,7 @@ The characters, and how the chart's labels look, were checked only by eye. The s
 | rules/ | The rules and their claims, with no vars or views. play holds the reign, the player's map and the audiences, and every move goes through it. choosing picks the number of a court with elbow room. vizier makes a report, from the searches in reckoning |
 | art/ | The drawing of the chart and the throne room, on 2D canvases. chart_layout places the marks and outline shapes the shield, for both the drawing and the pointer |
 | game, ceremony, succession | The reign in play, its final reading, and saving or replacing it |
-| controls, double_press, keys, sharing, sound | Input, links and noises |
+| controls, double_press, pinch, keys, sharing, sound | Input, links and noises |
 | app, and each `_view` | The markup. app also has the claims about the whole page |
 
-The page uses Stet's look, icons, dialog, tabs, toasts, tooltips and shortcuts. It leaves two parts that might have fitted. extra/gestures is for panning and zooming, and the chart does neither. extra/undo has little to undo here, since a trial can't be unseen and a circle goes back with one drag.
+The page uses Stet's look, icons, dialog, tabs, toasts, tooltips and shortcuts. It leaves two parts that might have fitted. extra/gestures is for panning and zooming, and the chart does neither. It also knows only of fingers that are put down on the chart, and not of one that slides onto it. extra/undo has little to undo here, since a trial can't be unseen and a circle goes back with one drag.

@@ -6,6 +6,7 @@ import ./art/pen { Frame, frame_of }
 import ./ceremony
 import ./controls
 import ./game
+import ./pinch
 import ./rules/chart { Point }
 import ./rules/realm { Courtier }
 
@@ -52,7 +53,7 @@ fn keep_painted(canvas: HTMLCanvasElement) {
 }
 
 pub view Chart() {
-  <section class="chart" aria-label="The chart">
+  <section class="chart" aria-label="The chart" on.mount={pinch.watch_window()}>
     <canvas
       id="chart"
       tabindex="0"

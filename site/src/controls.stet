@@ -4,6 +4,7 @@ import ./art/parchment { spot_at }
 import ./ceremony
 import ./double_press
 import ./game
+import ./pinch
 import ./rules/chart { Point, middle }
 import ./rules/realm { Courtier }
 import ./rules/sketch { Sketch }
@@ -68,7 +69,8 @@ fn point_under(event: PointerEvent) -> Point? {
 
 // A token can be dragged with any tool. The Map tool drags the chosen circle from anywhere else.
 pub fn press_pointer(event: PointerEvent) {
-  if event.button != 0 or @press is not none { return }
+  if event.touch { pinch.note_finger(event.id) }
+  if event.button != 0 or @press is not none or pinch.is_under_way { return }
   @aim = point_under(event)
   start = @aim else return
   if game.reign.is_over() { return }
@@ -78,7 +80,7 @@ pub fn press_pointer(event: PointerEvent) {
 }
 
 pub fn move_pointer(event: PointerEvent) {
-  if @press is some(press) and press.pointer != event.id { return }
+  if pinch.is_under_way or (@press is some(press) and press.pointer != event.id) { return }
   point = point_under(event)
   nearest = spot_at(event.x, event.y, event.width).nearest_point()
   if edit @press is some(press) {
@@ -123,7 +125,7 @@ pub fn cancel() {
 pub fn press_key(event: KeyEvent) {
   if event.ctrl or event.meta or event.alt { return }
   if event.key == "Escape" { return cancel() }
-  if @press is not none { return }
+  if @press is not none or pinch.is_under_way { return }
   match event.key {
     "ArrowLeft" => move_aim(-1, 0)
     "ArrowRight" => move_aim(1, 0)

@@ -47,7 +47,7 @@ test "a press that slides away, is escaped or misses the field costs nothing" {
   expect text_of(tab, "#trials-left") == "36 trials left"
 }
 
-test "an interrupted touch costs nothing, and a second finger is ignored" {
+test "an interrupted touch costs nothing, and nor does a tap with a second finger beside it" {
   tab = open_first_barony()
   (x, y) = pixel(tab, 4.0, 6.0)
   tab.finger_down(chart(), x, y)
@@ -57,6 +57,10 @@ test "an interrupted touch costs nothing, and a second finger is ignored" {
   tab.finger_down(chart(), x, y)
   tab.finger_down(chart(), x + 100.0, y, finger: 2)
   tab.finger_up(finger: 2)
+  tab.finger_up()
+  expect text_of(tab, "#trials-left") == "36 trials left"
+
+  tab.finger_down(chart(), x, y)
   tab.finger_up()
   expect text_of(tab, "#news").starts_with("20% tax, 6 festival days")
   expect text_of(tab, "#trials-left") == "35 trials left"

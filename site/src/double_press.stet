@@ -1,5 +1,6 @@
 // Tells when a press is the second half of a double click or tap. That lands on whatever the first
 // half left there, such as the chart behind a dialog, so the whole page reports its presses here.
+import ./pinch
 
 // A browser counts a finger's taps only after it has lifted, which is too late for the chart. The
 // reach is in pixels, and is less than the gap between two dots on a phone.
@@ -25,7 +26,9 @@ pub fn note_count(event: PointerEvent) {
   if event.click_count > 1 { @is_second_half = true }
 }
 
+// The end of a pinch isn't a tap, so a tap that follows it is a first one.
 pub fn note_lift(event: PointerEvent) {
+  if pinch.is_under_way { return }
   @last_lift = Lift { x: event.client_x, y: event.client_y, time_ms: event.time_stamp }
 }
 

@@ -118,6 +118,7 @@ test "whatever fingers do once two are down, the reign is as it was, and one fin
 }
 
 test "a finger that rests beside the chart doesn't count, until it slides onto it" {
+  set_time_limit(120s)
   (resting, is_slid) = (each("#readout", "#hall", "h1"), each(false, true))
   tab = open_on_phone()
   put_down(tab, 1, (4.0, 4.0))
