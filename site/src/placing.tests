@@ -1,0 +1,57 @@
+// Putting a courtier on a dot that another is on.
+import test_tabs { BrowserTab, css, wait }
+
+import ./player { aim_at, chart, drag, open_first_barony, pick, pixel, place, text_of }
+
+with test_tabs
+
+type Way = click | tap | double_click | double_tap
+
+fn press_dot(tab: BrowserTab, way: Way, tax: Int, festivals: Int) {
+  match way {
+    :click => pick(tab, tax, festivals)
+    :double_click => {
+      aim_at(tab, tax, festivals)
+      tab.double_click(chart())
+    }
+    :tap | :double_tap => for _ in 0..if way == :tap { 1 } else { 2 } {
+      (x, y) = pixel(tab, F64(tax), F64(festivals))
+      tab.finger_down(chart(), x, y)
+      tab.finger_up()
+    }
+  }
+}
+
+fn choose(tab: BrowserTab, title: Str) { tab.click(css("button.seat", showing: title)) }
+
+test "each courtier can be clicked onto the dot that the Vizier names, though it's taken" {
+  set_time_limit(120s)
+  way = Way.all[each(0..4)]
+  tab = open_first_barony()
+  tab.set_frame_rate(4)
+  pick(tab, 0, 0)
+  place(tab, "Jester", 6, 6)
+  for (title, last) in [("Duchess", "Not on your map"), ("Bishop", "30% tax, 6 days")] {
+    tab.click("Ask the Vizier")
+    expect text_of(tab, ".report p").starts_with("The {title} could be at 30% tax, 6 days, if")
+    choose(tab, title)
+    wait(1s)
+    press_dot(tab, way, 6, 6)
+    expect text_of(tab, ".whereabouts") == "30% tax, 6 days | 30% tax, 6 days | {last}"
+    expect text_of(tab, ".chosen b") == title
+  }
+}
+
+test "a portrait is still dragged by itself, and chosen by a click if the chosen one is placed" {
+  tab = open_first_barony()
+  place(tab, "Jester", 6, 6)
+  choose(tab, "Duchess")
+  drag(tab, (6, 6), (2, 2))
+  expect text_of(tab, ".whereabouts") == "10% tax, 2 days | Not on your map | Not on your map"
+  expect text_of(tab, ".chosen b") == "Jester"
+
+  place(tab, "Duchess", 9, 9)
+  pick(tab, 2, 2)
+  expect text_of(tab, ".whereabouts") == "10% tax, 2 days | 45% tax, 9 days | Not on your map"
+  expect text_of(tab, ".chosen b") == "Jester"
+}
