@@ -76,12 +76,14 @@ test "two tabs that take turns and reload always show the model's reign" {
         model.height = height_of(point)
       }
       :place => {
-        // A click on a portrait would choose that courtier instead.
         ideal = "{5 * point.0}% tax, {point.1} days"
-        if model.map.has(ideal) { continue }
         seat = rng.below(4)
         place(tab, court[seat].0, point.0, point.1)
-        model.map[seat] = ideal
+
+        // If this courtier is on the map, a click on a portrait only chooses its owner.
+        if model.map[seat] == "Not on your map" or not model.map.has(ideal) {
+          model.map[seat] = ideal
+        }
       }
       :draft => {
         draft(tab, [point])

@@ -1,4 +1,5 @@
 // Putting a courtier on a dot that another is on.
+import random
 import test_tabs { BrowserTab, css, wait }
 
 import ./player { aim_at, chart, drag, open_first_barony, pick, pixel, place, text_of }
@@ -54,4 +55,52 @@ test "a portrait is still dragged by itself, and chosen by a click if the chosen
   pick(tab, 2, 2)
   expect text_of(tab, ".whereabouts") == "10% tax, 2 days | 45% tax, 9 days | Not on your map"
   expect text_of(tab, ".chosen b") == "Jester"
+}
+
+const titles: List<Text> = ["Jester", "Duchess", "Bishop"]
+const nowhere = "Not on your map"
+
+// With so few dots, they're often taken. The first has a trial, so its portraits are drawn small.
+const dots: List<(Int, Int)> = [(5, 5), (6, 5), (9, 2)]
+
+fn words_for(dot: (Int, Int)) -> Text { "{5 * dot.0}% tax, {dot.1} days" }
+
+// Of several on one dot, any may be on top. Which one is, painted.tests reads from the pixels.
+test "any press with Map moves one courtier at most, and puts one who's off the map on its dot" {
+  set_time_limit(120s)
+  var rng = random.new(each(1, 2)), map = List<Text>.filled(3, nowhere), shared_dots = 0
+  tab = open_first_barony()
+  tab.set_frame_rate(4)
+  pick(tab, 5, 5)
+  for _ in 0..30 {
+    seat = rng.below(3)
+    (dot, other_dot) = (dots[rng.below(3)], dots[rng.below(3)])
+    tab.press("{seat + 1}")
+    if rng.below(2) == 0 {
+      tab.press("delete")
+      map[seat] = nowhere
+    }
+
+    is_taken = map.has(words_for(dot))
+    is_drag = dot != other_dot and rng.below(3) == 0
+    if is_drag {
+      drag(tab, dot, other_dot)
+    } else {
+      press_dot(tab, Way.all[rng.below(4)], dot.0, dot.1)
+    }
+
+    chosen = titles.find(text_of(tab, ".chosen b")) else panic("somebody is chosen")
+    if is_taken and (is_drag or map[seat] != nowhere) {
+      expect map[chosen] == words_for(dot)
+    } else {
+      expect chosen == seat
+      if is_taken { shared_dots += 1 }
+    }
+
+    map[chosen] = words_for(if is_drag { other_dot } else { dot })
+    expect tab.texts(css(".whereabouts")) == map
+    wait(1s)
+  }
+
+  expect shared_dots > 3
 }
