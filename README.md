@@ -70,12 +70,13 @@ A portrait or a shield that would hide something on its dot is drawn small, besi
 - Pointing anywhere on a portrait or a shield means the dot that it belongs to, for the sights, the line under the chart, a click and the start of a drag. Where two overlap, the one on top counts. A portrait's shadow and the rings round a dot aren't part of either.
 - Everywhere else, the nearest dot is meant. The Vizier's marks and the stars make no difference.
 - A press that never leaves its dot, or what shows of that dot's portrait and shield, is a click on that dot. Once it has left them it's a drag, and follows the nearest dot, whatever it passes over.
+- With Map, a click on a portrait chooses that courtier. But while the chosen one is off the map, it puts them on that portrait's dot, as Enter does, and they stay chosen. Dragging a portrait with Map always chooses its owner.
 - The second half of a double click or tap isn't a click, on the chart or on a decree's cross. It can still become a drag.
 - Once two fingers are on the chart together, nothing that they do is a move, until every finger has lifted. A circle that was being dragged goes back, and the chart doesn't zoom. A finger beside the chart counts only once it slides onto it.
 
 So dragging a portrait moves that courtier and nobody else, and a click on a portrait or a shield never acts on another dot. No mark covers the center of another dot, so each can always be picked there.
 
-This must always hold: two fingers on the chart never change the reign.
+These must always hold: two fingers on the chart never change the reign, and placing or dragging one courtier never moves another.
 
 ## The rules, and what's proved
 
@@ -132,7 +133,7 @@ Page tests play the game by pointer, touch and keys, with interrupted gestures a
 - That two browsers get the same "Today's kingdom", and that asking again carries on with it. Five dates' numbers are pinned.
 - That tabs agree. Two take turns, ask the Vizier and reload against a plain model, and one that missed another's save has to catch up. Saves are drawn at random while a link's question is open, and its tab hears only some of them.
 - That only the total is shown. Two courts that give the same heights have the same words and the same sampled pixels, before and after an audience, until the proclamation.
-- The rules for pointing, above. The pointer is compared with the painted pixels on crowded charts, in four windows, and all the way round a shield's edge. Every portrait's and shield's place is tried against every dot's center.
+- The rules for pointing, above. The pointer is compared with the painted pixels on crowded charts, in four windows, and all the way round a shield's edge. Every portrait's and shield's place is tried against every dot's center. Clicks, taps and drags with Map are drawn at random on dots that are taken.
 - That two fingers never change the reign, and that one works straight afterward. Gestures of up to three are drawn at random, with every tool. Touch is emulated, and no real phone was tried.
 - That a double click or tap leaves the reign as one press would, on the chart, the crosses and the dialogs' buttons, and that no dialog opens with the focus on something that changes it.
 - That the throne and the chart fit together on eleven sizes of screen, either way up, and stay in view while an empire's tools are reached at 1366 by 768.

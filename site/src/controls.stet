@@ -74,9 +74,7 @@ pub fn press_pointer(event: PointerEvent) {
   @aim = point_under(event)
   start = @aim else return
   if game.reign.is_over() { return }
-  token = game.sketch.token_at(start)
-  if @tool == :map and token is some(courtier) { @chosen = courtier }
-  @press = Press { pointer: event.id, start, held: token else @placing }
+  @press = Press { pointer: event.id, start, held: game.sketch.token_at(start) else @placing }
 }
 
 pub fn move_pointer(event: PointerEvent) {
@@ -89,6 +87,8 @@ pub fn move_pointer(event: PointerEvent) {
   } else {
     @aim = point
   }
+
+  if @tool == :map and @dragged is some(courtier) { @chosen = courtier }
 }
 
 pub fn lift_pointer(event: PointerEvent) {
@@ -96,13 +96,23 @@ pub fn lift_pointer(event: PointerEvent) {
   move_pointer(event)
   finished = @press.take() else return
   if finished.gesture == :click {
-    if not double_press.is_second_half { click(finished.start) }
+    if not double_press.is_second_half { click_by_pointer(finished.start) }
   } else if finished.held is some(courtier) {
     game.place(courtier, @aim)
   }
 
   // The marks may have moved, and the sights have to show what the next click would mean.
   @aim = point_under(event)
+}
+
+// With Map, a click on a token chooses its courtier, unless the chosen one has yet to be put down.
+fn click_by_pointer(point: Point) {
+  is_choosing = @tool == :map and game.sketch.ideals.has(@chosen)
+  if is_choosing and game.sketch.token_at(point) is some(courtier) {
+    @chosen = courtier
+  } else {
+    click(point)
+  }
 }
 
 fn click(point: Point) {
