@@ -1,7 +1,9 @@
-import test_tabs { BrowserTab, css, open_tab }
+import test_tabs { BrowserTab, css, open_tab, wait }
 
 import ./art/portraits { color_of }
-import ./player { aim_at, color_on_chart, drag, open_first_barony, pick, place, text_of }
+import ./player {
+  aim_at, chart, color_on_chart, drag, open_first_barony, paint_at, pick, place, text_of,
+}
 import ./rules/realm { Courtier }
 
 with test_tabs
@@ -69,6 +71,46 @@ test "rings mark where the chosen circle could still be" {
   tab.click(css("button.seat", showing: "Bishop"))
   expect color_on_chart(tab, 6.17, 2.17) == bishop_purple
   expect color_on_chart(tab, 7.17, 2.17) == bare_paper
+}
+
+// The latest trial has a ring of ink over its own, so it's read once another is the latest.
+test "trials that pleased only some rule out no ring, and the desk doesn't promise that they do" {
+  set_time_limit(120s)
+  tab = open_first_barony()
+  tab.resize(1280, 900, pixel_ratio: 2.0)
+  trials = [(1, 6), (4, 3), (10, 10), (7, 10)]
+  for i, (tax, festivals) in trials {
+    pick(tab, tax, festivals)
+    expect text_of(tab, "#readout").ends_with("Height {[1, 1, 2, 1][i]}.")
+  }
+
+  tab.click(css("button.seat", showing: "Jester"))
+  wait(50ms)
+  scale = tab.bounding_box(chart()).width / 740.0
+  for tax in 1..=11 {
+    for festivals in 1..=11 {
+      if (tax, festivals) == (7, 10) { continue }
+      reach = if trials.has((tax, festivals)) { 0.34 } else { 0.17 }
+      expect paint_at(tab, (F64(tax) + reach, F64(festivals) + reach), scale) == jester_orange
+    }
+  }
+
+  tab.click("Try")
+  pick(tab, 1, 6)
+  tab.click("Map")
+  expect color_on_chart(tab, 7.34, 10.34) == jester_orange
+  expect text_of(tab, "[role=tabpanel] p")
+    == "Pick a point to center the Jester’s circle. "
+      + "Dots without a ring are ruled out, and some with one may be too."
+}
+
+test "the rules say what the rings go by" {
+  tab = open_first_barony()
+  tab.click("How to rule")
+  expect tab.has_text(
+    css("dialog"),
+    "Rings go only by the rim, and by trials that pleased nobody or everybody.",
+  )
 }
 
 // Each court has its link, a trial of every height that it can give, and its ideals.

@@ -7,7 +7,7 @@ import test_tabs { BrowserTab, TestColor, open_blank_tab, wait }
 
 import ./art/marks { crimson, is_on_shield }
 import ./art/portraits { color_of }
-import ./player { chart, hex, open_saved, point_to, press_along, text_of }
+import ./player { chart, open_saved, paint_at, point_to, press_along, text_of }
 import ./rules/chart as grid { Point }
 import ./rules/realm { Courtier }
 import ./rules/samples { at, grid_of }
@@ -65,11 +65,6 @@ fn read_paint(tab: BrowserTab, crowd: Saved, seed: Int) -> List<Sample> {
   }
 
   samples
-}
-
-// Unlike color_on_chart, this doesn't wait for a frame, so it can read hundreds of spots.
-fn paint_at(tab: BrowserTab, spot: (F64, F64), scale: F64) -> Text {
-  hex(tab.color_at(chart(), (104.0 + 50.0 * spot.0) * scale, (640.0 - 50.0 * spot.1) * scale))
 }
 
 test "whatever is painted at a spot is what's read out, clicked and dragged" {

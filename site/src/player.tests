@@ -56,6 +56,11 @@ pub fn color_on_chart(tab: BrowserTab, tax: F64, festivals: F64) -> Text {
   hex(tab.color_at(chart(), x, y))
 }
 
+// Unlike color_on_chart, this doesn't wait for a frame, so it can read hundreds of spots.
+pub fn paint_at(tab: BrowserTab, spot: (F64, F64), scale: F64) -> Text {
+  hex(tab.color_at(chart(), (104.0 + 50.0 * spot.0) * scale, (640.0 - 50.0 * spot.1) * scale))
+}
+
 // The dots that have the Vizier's mark, in its middle or stepped aside, by tax and then by days.
 pub fn marked_dots(tab: BrowserTab) -> List<Point> {
   wait(50ms)
