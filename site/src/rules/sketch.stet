@@ -116,6 +116,12 @@ pub fn fit(trial: Trial, circles: [Circle]) -> Fit {
 
 // A circle can't hold a trial that nobody liked, or miss one that all `seats` courtiers did.
 pub fn is_possible(circle: Circle, trials: [Trial], seats: Int) -> Bool {
+  claim result
+    == (circle.center.is_inland()
+      and (every trial in trials {
+        if is_within(circle, trial.decree) { trial.height != 0 } else { trial.height != seats }
+      }))
+
   circle.center.is_inland()
     and trials.all(trial => trial.height != if circle.contains(trial.decree) { 0 } else { seats })
 }
