@@ -97,7 +97,7 @@ These are proved for every court and every order of moves, in site/src/rules.
 - The courtiers that a decree is said to please are exactly those whose circles hold it. The forecast above the drafted decrees leaves out exactly those whose drawn circles hold none of them, or who aren't on the map. With everyone found, it foretells the verdict.
 - Recording a reign adds one to its realm's reigns, and to its wins if it earned a crown. It keeps the best number of crowns, and leaves the other realms alone. It never panics, and a count that was edited up to its limit stays there.
 - A trial counts as explained exactly when it lies in as many of the map's circles as its height.
-- The rings, which hint at where a circle could be, never leave out its true place. They may also mark places that the trials rule out.
+- The rings go only by the rim, and by trials that pleased nobody or everybody. No court that fits the trials has a courtier on a dot without their ring, so their true place always has one. Many dots with a ring may be ruled out too.
 - **The Vizier's report is exactly as described above, for the trials that he's shown:** whom he names, the nearest dot with its ties, the dots in doubt, and who may be left out. That he's shown every trial is only tested. That he answers at all, and in time, is only tested and measured.
 - **He's never wrong** about the map and the decrees as he saw them. A map that he calls true is true, decrees that he calls safe win, and a map with everyone found is never corrected.
 - **He never peeks.** Two courts of a realm that were played alike, and gave the same heights, get the same report, or both get none.

@@ -60,7 +60,7 @@ test "each coin shows whether the map explains it" {
     == "30% tax, 8 festival days. Height 2. On your map: Jester, Duchess."
 }
 
-test "rings mark where the chosen circle could still be" {
+test "a trial that pleased nobody takes the rings from around it" {
   tab = open_first_barony()
   pick(tab, 10, 2)
   tab.click("Map")

@@ -50,7 +50,8 @@ view Tools() {
       }
       :map => {
         <p>
-          "Pick a point to center the {controls.chosen.title}’s circle. Rings mark where it could still be."
+          "Pick a point to center the {controls.chosen.title}’s circle. "
+          "Dots without a ring are ruled out, and some with one may be too."
         </p>
         <Evidence/>
       }

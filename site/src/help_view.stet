@@ -21,7 +21,9 @@ pub view Help(on.close) {
       <li>
         <b>"Map. "</b>
         "Pick a courtier, and place their circle. Drag it by its portrait until no trial is gold (in too "
-        "few circles) or red (in too many). Then test it, with a trial on each side of its edge."
+        "few circles) or red (in too many). Then test it, with a trial on each side of its edge. "
+        "Rings go only by the rim, and by trials that pleased nobody or everybody. So a dot without one "
+        "is ruled out, and a dot with one may be too."
       </li>
       <li>
         <b>"Decree. "</b>

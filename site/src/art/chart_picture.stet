@@ -67,7 +67,7 @@ fn draw_circles(pen: Pen, scene: ChartScene) {
 
 fn radius_of(courtier: Courtier) -> F64 { F64(courtier.width) * step / 2.0 }
 
-// While a circle is being placed, a ring marks each point where its center could still be.
+// While a circle is being placed, a point with no ring is ruled out as its center.
 fn draw_dot(pen: Pen, scene: ChartScene, point: Point) {
   disc(pen, 0.0, 0.0, 2.5, "#a8936a")
   is_in_doubt = scene.doubts.has(point)
