@@ -1,5 +1,5 @@
 import test_tabs { BrowserTab, css, open_tab }
-import ./player { draft, open_first_barony, pick, sit_through_reading, text_of }
+import ./player { aim_at, draft, open_first_barony, pick, sit_through_reading, text_of }
 
 with test_tabs
 
@@ -97,6 +97,32 @@ test "the chart stays in view while the tools under an empire's report are reach
 
   pick(tab, 12, 12)
   expect text_of(tab, "#readout").starts_with("60% tax, 12 festival days.")
+}
+
+fn open_with_a_long_desk() -> BrowserTab {
+  tab = open_tab("/?realm=empire&court=4242")
+  tab.set_frame_rate(4)
+  pick(tab, 6, 6)
+  draft(tab, [(0, 0), (6, 8), (12, 3)])
+  tab.click("Ask the Vizier")
+  expect tab.count(css(".report[open] p")) == 3
+  tab
+}
+
+// 911 by 512 is laid out as 1366 by 768 is with the browser's font at 24 pixels.
+test "the whole chart stays in view beside the tools in a narrower window too" {
+  set_time_limit(120s)
+  tab = open_with_a_long_desk()
+  for (width, height) in [(1024, 768), (911, 512), (768, 1024), (1366, 768)] {
+    tab.resize(width, height)
+    tab.scroll_by(css(".vizier"), 0.0, 2000.0)
+    for target in ["Proclaim all three", css("#chart"), css("#readout")] {
+      expect is_in_view(tab, target, height)
+    }
+
+    aim_at(tab, 12, 12)
+    expect text_of(tab, "#readout").starts_with("60% tax, 12 festival days.")
+  }
 }
 
 test "random play never breaks the page" {
