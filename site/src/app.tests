@@ -125,6 +125,41 @@ test "the whole chart stays in view beside the tools in a narrower window too" {
   }
 }
 
+// These are on both sides of each change of layout, and some are only just tall enough for the
+// chart.
+const widths: List<Int> = [559, 560, 703, 704, 1055, 1056, 1600]
+const heights: List<Int> = [304, 320, 375, 384, 420, 479, 640, 1100]
+
+// This tells the layout from where things are, and knows nothing of the style sheet.
+test "in any window, what stands beside the desk stays in view if the chart fits" {
+  set_time_limit(120s)
+  width = widths[each(0..7)]
+  tab = open_with_a_long_desk()
+  for height in heights {
+    tab.resize(width, height)
+    for distance in [300.0, 2000.0] {
+      tab.scroll_by(css(".vizier"), 0.0, distance)
+      (hall, chart) = (tab.bounding_box(css("#hall")), tab.bounding_box(css("#chart")))
+      desk = tab.bounding_box(css(".desk"))
+      expect not chart.overlaps(desk) and not chart.overlaps(hall) and not hall.overlaps(desk)
+      is_desk_beside = desk.x >= chart.x + chart.width
+      if not is_desk_beside or chart.height > F64(height) { continue }
+      expect is_in_view(tab, css("#chart"), height)
+
+      // The line under the chart gets the room that's left.
+      if chart.height + 16.0 <= F64(height) {
+        expect tab.bounding_box(css("#readout")).y + 16.0 <= F64(height)
+      }
+
+      if hall.x + hall.width <= chart.x {
+        expect is_in_view(tab, css("#hall"), height) and is_in_view(tab, css("#news"), height)
+      }
+    }
+
+    expect is_in_view(tab, "Proclaim all three", height)
+  }
+}
+
 test "random play never breaks the page" {
   set_time_limit(120s)
   tab = open_first_barony()
