@@ -136,7 +136,8 @@ Page tests play the game by pointer, touch and keys, with interrupted gestures a
 - The rules for pointing, above. The pointer is compared with the painted pixels on crowded charts, in four windows, and all the way round a shield's edge. Every portrait's and shield's place is tried against every dot's center. Clicks, taps and drags with Map are drawn at random on dots that are taken.
 - That two fingers never change the reign, and that one works straight afterward. Gestures of up to three are drawn at random, with every tool. Touch is emulated, and no real phone was tried.
 - That a double click or tap leaves the reign as one press would, on the chart, the crosses and the dialogs' buttons, and that no dialog opens with the focus on something that changes it.
-- That the throne and the chart fit together on eleven sizes of screen, either way up, and stay in view while an empire's tools are reached at 1366 by 768.
+- That the throne and the chart fit together on eleven sizes of screen, either way up.
+- That the chart stays in view while an empire's tools are reached, in 56 windows from 559 by 304 to 1600 by 1100 and in five common ones. A large font is tested as a smaller window.
 - The painted digits, which are read back by their shapes: 0 to 4 on each look of coin and on the lit lamp, and 0 to 6 on the gauge's other lamps. The shields' numerals are read by their strokes.
 - The Vizier's words, his price and the tally. His marks are read back from the pixels, on a phone and on top of portraits and shields too. His reports are also compared with a plain list of every fitting court, in eight courts of each realm.
 - That neither his marks nor a star hides a height, and that no coin covers a motto.
@@ -150,7 +151,7 @@ The characters, and how the chart's labels look, were checked only by eye. The s
 - Trials are limited. The limits and pars are in rules/realm.stet, and nothing promises that a given court can be mapped within them.
 - The dealer looks for a court in which no two ideals are the same, and which needs all three decrees (two, in a barony). After 200 tries it takes any that can be won. It knows nothing of elbow room.
 - The Vizier takes the same three decrees in another order as the same draft. His report can be folded away, to bring the tools back into a short window.
-- Where the throne, the chart and the desk stand side by side, the throne and the chart stay in view while a long desk is scrolled.
+- Wherever the desk stands beside the chart, and the window is tall enough for the chart, all of it stays in view while the desk is scrolled. So does the throne, unless it stands above one of them. The line under the chart gets the room that's left, so a window that's only just tall enough cuts it off.
 - A map is true if it gives the right height at every point.
 - The throne is at no notches before the first trial. It stays at the last decree's height even after a loss, when it's the monarch who goes in the moat.
 - One reign is saved at a time, and all tabs share it. A tab that missed another's move catches up when it's next played, says so, and drops the move or the choice of realm that was made on the old reign. An abandoned reign isn't counted as a loss, and a link replaces a finished one without asking.

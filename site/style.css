@@ -98,9 +98,35 @@ canvas { display: block }
 
 #readout { color: var(--mist) }
 
-/* The desk can be longer than the window. The rest stays in view beside it, if there's room. */
-@media (width >= 66rem) and (height >= 30rem) {
-  .hall, .chart { position: sticky; top: 1rem }
+/* The desk can be longer than the window. Wherever it's beside the chart, and the window is as tall
+   as the smallest chart, the chart stays in view. In a short window, the gaps and the line under it
+   give way first. The set height stops the page's end, which is rounded to a whole pixel, from
+   pushing the chart up. */
+@media (width >= 66rem) and (height >= 24rem),
+  (35rem <= width < 66rem) and (height >= 19rem) and (orientation: landscape),
+  (width >= 44rem) and (orientation: portrait) {
+  .palace {
+    --spare-height: calc(100dvh - var(--chart-size));
+    --top-gap: clamp(0rem, var(--spare-height) - 4.65rem, 1rem);
+  }
+
+  .chart {
+    position: sticky;
+    top: var(--top-gap);
+    height: min(var(--chart-size) + 3.6rem, 100dvh - var(--top-gap) - 1rem - 1px);
+  }
+
+  #readout {
+    margin-top: clamp(0rem, var(--spare-height) - 4.05rem, 0.6rem);
+    line-height: clamp(1rem, var(--spare-height) / 3, 1.35rem);
+  }
+}
+
+/* So does the throne room where it has a column of its own, with room for the news under it. */
+@media (width >= 66rem) and (height >= 24rem) {
+  .hall { position: sticky; top: var(--top-gap) }
+
+  #hall { max-height: calc(100dvh - 6rem) }
 }
 
 /* In a middling window, the throne room lies down above the desk. */
