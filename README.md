@@ -119,7 +119,7 @@ Three more are in site/src/art. The number that's written on a coin is its trial
 ### Where the proofs stop
 
 - They're about one version of the dealer. That it deals what it always has is only tested.
-- They end at the save's JSON, and say nothing of the browser's storage. If two tabs save within a few milliseconds, one move may be lost.
+- They end at the save's JSON, and say nothing of the browser's storage. If two tabs save within a few milliseconds, one move may be lost. A browser that's killed, or that crashes, can lose about the last minute's moves, and the page doesn't say so.
 - The page's claims say only which steps may lead to which. So it's only tested that a new reign gets the very court that was picked or linked to, that it takes a click to begin one, and that the reign in play is the one that's saved. So is noticing that a court is already in play, or that another tab has moved.
 - What the page hands to a rule is only tested, such as the local date, the number just played, the realm that a reign is recorded under, the trials that the rings go by, or the dots that get a mark. So are the warning in the dialog of realms, the words of a link's question, and that it asks again instead of giving up.
 - No claim says what a view shows, or what a number looks like once it's painted.
