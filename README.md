@@ -108,7 +108,7 @@ These are proved of every handler and task on the page, by the claims in site/sr
 
 - **The reign in play is replaced only when the player asks for another, in this tab or any other.** The page only ever builds a reign from the save. A new one is saved only by the dialog of realms, the buttons under the verdict, or the link that the page was opened with.
 - **The dialog of realms, and the buttons under the verdict, ask only for courts with no neighbors.** That a newcomer's barony has none is only tested.
-- **A link replaces a reign only if it has no work to lose, or if the player agreed to a question about that very reign, exactly as it stands.**
+- **A link replaces a reign only if it has no work to lose, or if the player agreed to a question about that very reign, as it stands.**
 - A new reign is saved only if the page found that its court isn't the one in play.
 - A move or a new reign is saved only after the tab has looked for another tab's move, and found none.
 - A reign goes in the records only after a proclamation that was accepted. That it goes in exactly once is only tested.

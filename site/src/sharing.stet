@@ -55,6 +55,8 @@ pub fn follow_link() {
 }
 
 fn agrees_to_take(realm: Realm, number: CourtNumber, losing: Play) -> Bool {
+  claim if result { dialog.confirm returned true }
+
   await dialog.confirm(
     "Take the throne of {realm.title} no. {number}?",
     detail: "This abandons your reign in {losing.reign.realm.title} no. {losing.reign.number}.",
