@@ -1,5 +1,7 @@
 # Reviews
 
+The owner has since decided every point that these two reviews raise. README.md says what holds today.
+
 ## 9 January 2027, after "Give the courtiers some elbow room"
 
 **No bug was found.** A dot is written as (tax in percent, days).
