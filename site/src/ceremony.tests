@@ -106,3 +106,46 @@ test "a courtier who approves of a trial stays masked until the proclamation" {
   tab.click("Proclaim")
   expect not is_jester_masked(tab)
 }
+
+test "a win that's over par is Patient with a true map, and Dry without one" {
+  set_time_limit(120s)
+  (is_mapped, heading, on_the_map) = each(
+    (true, "Your Majesty the Patient | 2 of 3 crowns", "Your map was true"),
+    (false, "Your Majesty the Dry | 1 of 3 crowns", "Your map was not true"),
+  )
+
+  tab = open_first_barony()
+  tab.set_frame_rate(4)
+  for i in 0..25 { pick(tab, i % 13, i / 13) }
+  if is_mapped { map_first_barony(tab) }
+  draft(tab, [(6, 8), (0, 0), (11, 7)])
+  tab.click("Proclaim all three")
+  if not is_mapped { tab.click("Proclaim") }
+  sit_through_reading(tab)
+  expect text_of(tab, "#verdict, #crowns") == heading
+  expect text_of(tab, ".verdict li")
+    == "Everyone was pleased | {on_the_map} | 25 trials, with par at 24"
+}
+
+test "a loss with a true map earns nothing, explains the stars and is shared as a crocodile" {
+  tab = open_first_barony()
+  pick(tab, 5, 5)
+  map_first_barony(tab)
+  draft(tab, [(4, 6), (7, 10), (0, 0)])
+  tab.click("Proclaim all three")
+  tab.click("Proclaim")
+  expect text_of(tab, ".hush") == "Hear ye! The masks come off, and the decrees are read…"
+  sit_through_reading(tab)
+  expect text_of(tab, "#crowns") == "0 of 3 crowns"
+  expect text_of(tab, ".verdict li")
+    == "Someone was never pleased | Your map was true | 1 trial, with par at 24"
+
+  tab.click("Share how it went")
+  expect text_of(tab, "#readout")
+    == "The solid circles are the truth, and any dashed ones are your guesses. "
+      + "The stars would have pleased everyone."
+  expect (tab.copied() else "").starts_with(
+    "The Sinking Throne, Barony no. 1: 🐊 after 1 trial\nhttp"
+  )
+  expect tab.is_visible("Copied a link to this court.")
+}

@@ -1,6 +1,6 @@
 import json
 import test_tabs { css, open_blank_tab, open_tab }
-import ./player { aim_at, chart, color_on_chart, open_first_barony, pick, pixel, text_of }
+import ./player { aim_at, chart, color_on_chart, open_first_barony, pick, pixel, place, text_of }
 import ./rules/chart as grid
 import ./rules/saved { Saved }
 
@@ -96,4 +96,20 @@ test "a trial before the largest court counts all six circles" {
     expect text_of(tab, "#readout").ends_with("Height {height}.")
     expect tab.name_of(css("#hall")) == "The throne stands at notch {height} of 6."
   }
+}
+
+test "Space picks as Enter does, Ctrl+Enter doesn't, and Backspace lifts a circle only with Map" {
+  tab = open_first_barony()
+  for key in ["t", "space"] { tab.press(key) }
+  expect text_of(tab, "#trials-left") == "36 trials left"
+  tab.press("space")
+  expect text_of(tab, "#news") == "30% tax, 6 festival days: the throne stands 1 notch high."
+  for key in ["right", "ctrl+enter"] { tab.press(key) }
+  expect text_of(tab, "#trials-left") == "35 trials left"
+
+  place(tab, "Jester", 3, 3)
+  for key in ["t", "backspace"] { tab.press(key) }
+  expect text_of(tab, ".whereabouts").starts_with("15% tax, 3 days |")
+  for key in ["m", "backspace"] { tab.press(key) }
+  expect text_of(tab, ".whereabouts").starts_with("Not on your map |")
 }

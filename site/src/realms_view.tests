@@ -45,6 +45,18 @@ test "a win is written down once, and leads to the next realm" {
   expect tab.count(css(".best .earned")) == 3
 }
 
+test "an empire's sixth courtier has a key, and its winner is offered no larger realm" {
+  tab = open_tab("/?realm=empire&court=4242")
+  tab.press("6")
+  expect text_of(tab, ".chosen b") == "General"
+  draft(tab, [(10, 10), (5, 7), (9, 1)])
+  tab.click("Proclaim all three")
+  tab.click("Proclaim")
+  sit_through_reading(tab)
+  expect text_of(tab, "#verdict, #crowns") == "Your Majesty the Bold | 2 of 3 crowns"
+  expect text_of(tab, ".what-next button") == "Another empire | Share how it went"
+}
+
 test "a loss is written down too, and leads to another try" {
   tab = open_first_barony()
   draft(tab, [(0, 0), (1, 0), (2, 0)])

@@ -2,7 +2,7 @@ import json
 import random
 import test_tabs { BrowserTab, css, open_tab }
 
-import ./player { draft, open_first_barony, open_saved, pick, text_of }
+import ./player { draft, open_first_barony, open_saved, pick, place, text_of }
 import ./rules/counsel { Counsel }
 import ./rules/pinned { pinned_courts }
 import ./rules/samples { at }
@@ -80,6 +80,15 @@ test "a broken link is reported, and changes nothing" {
   expect text_of(tab, "#court") == "Barony no. 1"
 }
 
+test "a link that's one past the largest number asks nothing, and leaves the address" {
+  tab = open_first_barony()
+  pick(tab, 5, 5)
+  tab.visit("/?realm=duchy&court=100000000")
+  expect tab.is_visible("That link doesn’t name a court.")
+  expect text_of(tab, "#court, #trials-left, dialog") == "Barony no. 1 | 35 trials left"
+  expect tab.address() == "/"
+}
+
 // The rules' own tests run as native code, so this one pins the dealer that the browser runs.
 test "an old link gives the court that it always did" {
   pinned = pinned_courts[each(0..4)]
@@ -146,6 +155,16 @@ test "a link asks again after a trial that was made while its question was open"
   pick(first, 6, 6)
   second.click("Take it")
   expect text_of(first, "#court, #trials-left") == "Barony no. 1 | 34 trials left"
+  expect question_in(second) == "This abandons your reign in Barony no. 1."
+}
+
+test "a link asks again after moves that undo each other" {
+  set_time_limit(120s)
+  (first, second) = open_with_a_question()
+  place(first, "Jester", 3, 3)
+  first.click("Lift the Jester off the map")
+  second.click("Take it")
+  expect text_of(second, "#court, #trials-left") == "Barony no. 1 | 35 trials left"
   expect question_in(second) == "This abandons your reign in Barony no. 1."
 }
 

@@ -1,7 +1,7 @@
 import json
 import test_tabs { BrowserTab, css, open_blank_tab }
 
-import ./player { aim_at, draft, open_first_barony, pick, place, text_of }
+import ./player { aim_at, draft, open_first_barony, pick, place, sit_through_reading, text_of }
 import ./rules/samples { at }
 
 with test_tabs
@@ -49,6 +49,21 @@ test "a draft that another tab has changed isn't proclaimed on an old answer" {
   draft(second, [(2, 0), (3, 0)])
   first.click("Proclaim")
   expect first.is_visible("Decree") and second.is_visible("Decree")
+}
+
+test "an answer to Proclaim anyway outlasts moves that undo each other, but not a changed map" {
+  set_time_limit(120s)
+  is_undone = each(true, false)
+  (first, second) = (open_first_barony(), open_first_barony())
+  draft(first, [(6, 8), (0, 0), (11, 7)])
+  first.click("Proclaim all three")
+  place(second, "Jester", 3, 3)
+  if is_undone { second.click("Lift the Jester off the map") }
+  first.click("Proclaim")
+  second.close()
+  sit_through_reading(first)
+  expect text_of(first, "#trials-left, #crowns, dialog")
+    == if is_undone { "2 of 3 crowns" } else { "36 trials left" }
 }
 
 test "a save that can't be read gives a fresh reign" {
