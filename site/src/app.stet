@@ -6,8 +6,8 @@ import widgets/toasts
 import widgets/tooltips
 
 import ./chart_view { Chart }
+import ./controls
 import ./desk_view { Desk }
-import ./double_press
 import ./game
 import ./hall_view { Hall }
 import ./help_view { Help }
@@ -102,9 +102,9 @@ view Page() {
   <div
     class="palace dark"
     on.keydown={keys.press(event)}
-    on.pointerdown={double_press.note_press(event)}
-    on.mousedown={double_press.note_count(event)}
-    on.pointerup={double_press.note_lift(event)}
+    on.pointerdown={controls.press_on_page(event)}
+    on.mousedown={controls.count_clicks_on_page(event)}
+    on.pointerup={controls.lift_on_page(event)}
   >
     <Masthead/>
     <main>

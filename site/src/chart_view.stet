@@ -6,7 +6,6 @@ import ./art/pen { Frame, frame_of }
 import ./ceremony
 import ./controls
 import ./game
-import ./pinch
 import ./rules/chart { Point }
 import ./rules/realm { Courtier }
 
@@ -53,17 +52,17 @@ fn keep_painted(canvas: HTMLCanvasElement) {
 }
 
 pub view Chart() {
-  <section class="chart" aria-label="The chart" on.mount={pinch.watch_window()}>
+  <section class="chart" aria-label="The chart" on.mount={controls.watch_window()}>
     <canvas
       id="chart"
       tabindex="0"
       role="application"
       aria-label="Chart of taxes and festivals. Aim with the arrow keys, and press Enter."
       on.mount={await keep_painted(element)}
-      on.pointerdown={controls.press_pointer(event)}
-      on.pointermove={controls.move_pointer(event)}
-      on.pointerup={controls.lift_pointer(event)}
-      on.pointerleave={controls.leave()}
+      on.pointerdown={controls.press_on_chart(event)}
+      on.pointermove={controls.move_on_chart(event)}
+      on.pointerup={controls.lift_on_chart(event)}
+      on.pointerleave={controls.leave_chart()}
       on.pointercancel={controls.cancel()}
       on.blur={controls.cancel()}
       on.keydown={controls.press_key(event)}

@@ -3,7 +3,7 @@ import icons { Icon }
 import widgets/dialog
 
 import ./ceremony
-import ./double_press
+import ./controls
 import ./game
 import ./rules/court { decree_count, numerals }
 import ./rules/saved { Saved }
@@ -32,7 +32,7 @@ pub view Draft() {
           <button
             class="ghost icon small"
             aria-label="Strike out decree {numeral}"
-            on.click={if not double_press.is_second_click(event) { game.toggle_decree(decree) }}
+            on.click={if not controls.is_second_click(event) { game.toggle_decree(decree) }}
           >
             <Icon name={icons.x}/>
           </button>

@@ -3,7 +3,7 @@ import browser
 
 import ./art/pen { Frame, begin_picture, placed }
 import ./art/portraits { draw_vizier, vizier_color }
-import ./double_press
+import ./controls
 import ./game
 import ./rules/counsel { Audience }
 import ./rules/realm { Courtier }
@@ -19,7 +19,7 @@ pub view Vizier() {
         aria-describedby="price"
         aria-keyshortcuts="v"
         disabled={not game.play.can_consult()}
-        on.click={if not double_press.is_second_click(event) { game.consult() }}
+        on.click={if not controls.is_second_click(event) { game.consult() }}
       >
         "Ask the Vizier"
       </button>
