@@ -1,9 +1,10 @@
 import test_tabs { BrowserTab, css, wait }
 
 import ./player {
-  aim_at, color_on_chart, drag, draft, hex, map_first_barony, open_first_barony, pick, place,
-  sit_through_reading, text_of,
+  aim_at, draft, drag, map_first_barony, open_first_barony, pick, place, sit_through_reading,
+  text_of,
 }
+import ./ruler { color_on_chart, hex }
 
 with test_tabs
 

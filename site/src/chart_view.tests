@@ -1,9 +1,8 @@
 import test_tabs { BrowserTab, css, open_tab, wait }
 
 import ./art/portraits { color_of }
-import ./player {
-  aim_at, chart, color_on_chart, drag, open_first_barony, paint_at, pick, place, text_of,
-}
+import ./player { aim_at, drag, open_first_barony, pick, place, text_of }
+import ./ruler { color_on_chart, hex, paint_at, scale_of }
 import ./rules/realm { Courtier }
 
 with test_tabs
@@ -86,12 +85,12 @@ test "trials that pleased only some rule out no ring, and the desk doesn't promi
 
   tab.click(css("button.seat", showing: "Jester"))
   wait(50ms)
-  scale = tab.bounding_box(chart()).width / 740.0
+  scale = scale_of(tab)
   for tax in 1..=11 {
     for festivals in 1..=11 {
       if (tax, festivals) == (7, 10) { continue }
       reach = if trials.has((tax, festivals)) { 0.34 } else { 0.17 }
-      expect paint_at(tab, (F64(tax) + reach, F64(festivals) + reach), scale) == jester_orange
+      expect hex(paint_at(tab, (F64(tax) + reach, F64(festivals) + reach), scale)) == jester_orange
     }
   }
 

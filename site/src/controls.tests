@@ -1,6 +1,8 @@
 import json
 import test_tabs { css, open_blank_tab, open_tab }
-import ./player { aim_at, chart, color_on_chart, open_first_barony, pick, pixel, place, text_of }
+
+import ./player { aim_at, open_first_barony, pick, place, text_of }
+import ./ruler { chart, color_on_chart, pixel }
 import ./rules/chart as grid
 import ./rules/saved { Saved }
 

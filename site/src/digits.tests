@@ -2,7 +2,8 @@
 import json
 import test_tabs { BrowserTab, TestColor, css, open_blank_tab, wait }
 
-import ./player { chart, color_on_chart, open_saved, pick, pixel }
+import ./player { open_saved, pick }
+import ./ruler { chart, color_on_chart, nudged, paint_at, pixel, scale_of, spot_of }
 import ./rules/chart as grid { Point }
 import ./rules/realm { Courtier }
 import ./rules/samples { at, thirty_six_trials }
@@ -86,8 +87,7 @@ fn open_empire(saved: Saved) -> BrowserTab {
 
 fn read_coin(tab: BrowserTab, point: Point) -> Int {
   wait(50ms)
-  scale = tab.bounding_box(chart()).width / 740.0
-  read_digit(tab, chart(), pixel(tab, F64(point.tax), F64(point.festivals)), 21.0 * scale)
+  read_digit(tab, chart(), pixel(tab, F64(point.tax), F64(point.festivals)), 21.0 * scale_of(tab))
 }
 
 // These are an empty map, the true one and a crowded one, so coins come in each of their looks.
@@ -156,11 +156,10 @@ test "each shield has its own decree's numeral" {
   saved.sketch.draft = [at(7, 2), at(3, 3), at(5, 9)]
   tab = open_empire(saved)
   wait(50ms)
-  scale = tab.bounding_box(chart()).width / 740.0
+  scale = scale_of(tab)
   for position, decree in saved.sketch.draft {
-    (x, y) = pixel(tab, F64(decree.tax), F64(decree.festivals))
-    is_inked =
-      List.filled_by(57, i => tab.color_at(chart(), x + (F64(i) / 2.0 - 14.0) * scale, y).g < 128)
+    line = List.filled_by(57, i => nudged(spot_of(decree), F64(i) / 2.0 - 14.0, 0.0))
+    is_inked = line.map(spot => paint_at(tab, spot, scale).g < 128)
     var strokes = 0
     for i in 1..is_inked.size {
       if is_inked[i] and not is_inked[i - 1] { strokes += 1 }

@@ -2,7 +2,8 @@
 import json
 import test_tabs { BrowserTab, css, wait }
 
-import ./player { chart, draft, open_first_barony, pick, pixel, place, text_of }
+import ./player { draft, open_first_barony, pick, place, text_of }
+import ./ruler { chart, pixel }
 import ./rules/samples { at }
 import ./rules/saved { Saved }
 

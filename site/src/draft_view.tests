@@ -1,5 +1,7 @@
 import test_tabs
-import ./player { aim_at, chart, color_on_chart, open_first_barony, pick, place, text_of }
+
+import ./player { aim_at, open_first_barony, pick, place, text_of }
+import ./ruler { chart, color_on_chart }
 
 with test_tabs
 

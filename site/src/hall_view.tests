@@ -1,6 +1,7 @@
 import test_tabs { BrowserTab, css, wait }
 
-import ./player { hex, open_first_barony, pick }
+import ./player { open_first_barony, pick }
+import ./ruler { hex }
 
 with test_tabs
 

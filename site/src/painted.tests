@@ -7,7 +7,8 @@ import test_tabs { BrowserTab, TestColor, open_blank_tab, wait }
 
 import ./art/marks { crimson, is_on_shield }
 import ./art/portraits { color_of }
-import ./player { chart, open_saved, paint_at, point_to, press_along, text_of }
+import ./player { open_saved, point_to, press_along, text_of }
+import ./ruler { hex, nudged, paint_at, scale_of }
 import ./rules/chart as grid { Point }
 import ./rules/realm { Courtier }
 import ./rules/samples { at, grid_of }
@@ -48,14 +49,14 @@ fn distance(spot: (F64, F64), dot: Point) -> F64 {
 // This leaves out the spots whose color doesn't tell, such as a face, or the rings round a coin.
 fn read_paint(tab: BrowserTab, crowd: Saved, seed: Int) -> List<Sample> {
   var rng = random.new(seed), samples = List<Sample>()
-  scale = tab.bounding_box(chart()).width / 740.0
-  paper = paint_at(tab, bare_spot, scale)
+  scale = scale_of(tab)
+  paper = hex(paint_at(tab, bare_spot, scale))
   decree = crowd.sketch.draft[0]
   for _ in 0..800 {
     spot = (4.3 + 2.4 * rng.float(), 4.4 + 2.4 * rng.float())
     if distance(spot, nearest(spot)) < 0.15 { continue }
     if crowd.trials.any(dot => distance(spot, dot) < ring_reach) { continue }
-    color = paint_at(tab, spot, scale)
+    color = hex(paint_at(tab, spot, scale))
     if color == paper { samples.push(Sample { spot, dot: nearest(spot) }) }
     is_border = color == crimson and distance(spot, decree) > ring_reach
     if color == shield_white or is_border { samples.push(Sample { spot, dot: decree }) }
@@ -109,13 +110,13 @@ test "a shield is picked right up to its painted edge, all the way round" {
   tab.visit("/")
   tab.resize(1280, 900, pixel_ratio: 3.0)
   wait(50ms)
-  scale = tab.bounding_box(chart()).width / 740.0
+  scale = scale_of(tab)
   for ray in 0..72 {
     (right, down) = ((tau * F64(ray) / 72.0).cos(), (tau * F64(ray) / 72.0).sin())
     var reach = 0.0
     while is_on_shield(right * reach, down * reach) { reach += 0.05 }
     is_painted = [reach - 0.8, reach + 0.8].map(length => {
-      paint_at(tab, (5.0 + right * length / 50.0, 5.0 - down * length / 50.0), scale) == crimson
+      hex(paint_at(tab, nudged((5.0, 5.0), right * length, down * length), scale)) == crimson
     })
 
     expect is_painted == [true, false]
@@ -124,9 +125,8 @@ test "a shield is picked right up to its painted edge, all the way round" {
 
 // The colors along a line across a motto, which begins at `tax`.
 fn paint_across(tab: BrowserTab, tax: F64, festivals: F64) -> List<TestColor> {
-  scale = tab.bounding_box(chart()).width / 740.0
-  (x, y) = (104.0 + 50.0 * tax, 640.0 - 50.0 * festivals)
-  List.filled_by(50, i => tab.color_at(chart(), (x + 2.0 * F64(i)) * scale, y * scale))
+  scale = scale_of(tab)
+  List.filled_by(50, i => paint_at(tab, nudged((tax, festivals), 2.0 * F64(i), 0.0), scale))
 }
 
 // The two circles make some of the coins red, which is the largest kind.

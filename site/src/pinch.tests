@@ -2,7 +2,8 @@
 import random
 import test_tabs { BrowserTab, css, wait }
 
-import ./player { chart, draft, open_first_barony, pixel, place, text_of }
+import ./player { draft, open_first_barony, place, text_of }
+import ./ruler { chart, pixel }
 
 with test_tabs
 

@@ -2,7 +2,8 @@
 import random
 import test_tabs { BrowserTab, css, wait }
 
-import ./player { aim_at, chart, drag, open_first_barony, pick, pixel, place, text_of }
+import ./player { aim_at, drag, open_first_barony, pick, place, text_of }
+import ./ruler { chart, pixel }
 
 with test_tabs
 

@@ -1,7 +1,8 @@
 // Steps that the page tests share.
 import json
-import test_tabs { BrowserTab, TestColor, css, open_blank_tab, open_tab, wait }
+import test_tabs { BrowserTab, css, open_blank_tab, open_tab, wait }
 
+import ./ruler { chart, pixel }
 import ./rules/chart as grid { Point, all_points }
 import ./rules/saved { Saved }
 
@@ -16,15 +17,7 @@ pub fn open_saved(saved: Saved) -> BrowserTab {
   tab
 }
 
-pub fn chart() -> Text { css("#chart") }
-
 pub fn text_of(tab: BrowserTab, selector: Str) -> Text { tab.texts(css(selector)).join(" | ") }
-
-// Where a point is on the canvas.
-pub fn pixel(tab: BrowserTab, tax: F64, festivals: F64) -> (F64, F64) {
-  scale = tab.bounding_box(chart()).width / 740.0
-  ((104.0 + 50.0 * tax) * scale, (640.0 - 50.0 * festivals) * scale)
-}
 
 // Moves the pointer to any spot on the chart, on a dot or between them.
 pub fn point_to(tab: BrowserTab, spot: (F64, F64)) {
@@ -49,31 +42,6 @@ pub fn pick(tab: BrowserTab, tax: Int, festivals: Int) {
   tab.pointer_down()
   tab.pointer_up()
 }
-
-pub fn color_on_chart(tab: BrowserTab, tax: F64, festivals: F64) -> Text {
-  wait(50ms)
-  (x, y) = pixel(tab, tax, festivals)
-  hex(tab.color_at(chart(), x, y))
-}
-
-// Unlike color_on_chart, this doesn't wait for a frame, so it can read hundreds of spots.
-pub fn paint_at(tab: BrowserTab, spot: (F64, F64), scale: F64) -> Text {
-  hex(tab.color_at(chart(), (104.0 + 50.0 * spot.0) * scale, (640.0 - 50.0 * spot.1) * scale))
-}
-
-// The dots that have the Vizier's mark, in its middle or stepped aside, by tax and then by days.
-pub fn marked_dots(tab: BrowserTab) -> List<Point> {
-  wait(50ms)
-  scale = tab.bounding_box(chart()).width / 740.0
-  all_points.sorted_by(dot => (dot.tax, dot.festivals)).filter(dot => {
-    (x, y) = (104.0 + 50.0 * F64(dot.tax), 640.0 - 50.0 * F64(dot.festivals))
-    [(-7.5, 6.0), (9.5, 19.0)].any(((right, down)) => {
-      hex(tab.color_at(chart(), (x + right) * scale, (y + down) * scale)) == "#c9ee4f"
-    })
-  })
-}
-
-pub fn hex(color: TestColor) -> Text { "#{color.r.hex(2)}{color.g.hex(2)}{color.b.hex(2)}" }
 
 pub fn drag(tab: BrowserTab, from: (Int, Int), to: (Int, Int)) {
   aim_at(tab, from.0, from.1)

@@ -1,10 +1,10 @@
 // Pointing at the portraits and shields that are drawn small, beside their dots.
-import test_tabs { BrowserTab, css }
+import test_tabs { BrowserTab }
 
 import ./player {
-  chart, color_on_chart, draft, open_first_barony, pick, pixel, place, point_to, press_along,
-  sit_through_reading, text_of,
+  draft, open_first_barony, pick, place, point_to, press_along, sit_through_reading, text_of,
 }
+import ./ruler { chart, color_on_chart, pixel }
 
 with test_tabs
 

@@ -2,9 +2,9 @@ import json
 import test_tabs { BrowserTab, css, open_tab }
 
 import ./player {
-  aim_at, color_on_chart, draft, map_first_barony, marked_dots, press_along, open_first_barony,
-  open_saved, pick, place, text_of,
+  aim_at, draft, map_first_barony, open_first_barony, open_saved, pick, place, press_along, text_of,
 }
+import ./ruler { color_on_chart, marked_dots }
 import ./rules/samples { at, grid_of, seventeen_doubts, thirty_six_trials, twenty_trials }
 import ./rules/saved { Saved }
 
