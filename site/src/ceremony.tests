@@ -1,8 +1,8 @@
 import test_tabs { BrowserTab, css, wait }
 
 import ./player {
-  aim_at, draft, drag, map_first_barony, open_first_barony, pick, place, sit_through_reading,
-  text_of,
+  aim_at, draft, drag, map_first_barony, open_first_barony, pick, place, proclaim_anyway,
+  sit_through_reading, text_of,
 }
 import ./ruler { color_on_chart, hex }
 
@@ -53,8 +53,7 @@ test "the player is asked before a proclamation that their map expects to fail" 
   tab.click("Proclaim all three")
   expect tab.has_text(css("dialog"), "nothing here pleases the Duchess or the Bishop.")
   tab.click("Think again")
-  tab.click("Proclaim all three")
-  tab.click("Proclaim")
+  proclaim_anyway(tab)
   sit_through_reading(tab)
   expect text_of(tab, "#verdict, #crowns") == "Your Majesty the Bold | 2 of 3 crowns"
 }
@@ -77,8 +76,7 @@ test "the verdict shows the true circles, and what would have won" {
   place(tab, "Jester", 4, 6)
   place(tab, "Bishop", 9, 2)
   draft(tab, [(0, 0), (1, 0), (2, 0)])
-  tab.click("Proclaim all three")
-  tab.click("Proclaim")
+  proclaim_anyway(tab)
   expect color_on_chart(tab, 11.0, 7.0) == "#a8936a"
   sit_through_reading(tab)
 
@@ -103,8 +101,7 @@ test "a courtier who approves of a trial stays masked until the proclamation" {
   pick(tab, 4, 6)
   expect is_jester_masked(tab)
   draft(tab, [(4, 6), (0, 0), (1, 0)])
-  tab.click("Proclaim all three")
-  tab.click("Proclaim")
+  proclaim_anyway(tab)
   expect not is_jester_masked(tab)
 }
 
@@ -133,8 +130,7 @@ test "a loss with a true map earns nothing, explains the stars and is shared as 
   pick(tab, 5, 5)
   map_first_barony(tab)
   draft(tab, [(4, 6), (7, 10), (0, 0)])
-  tab.click("Proclaim all three")
-  tab.click("Proclaim")
+  proclaim_anyway(tab)
   expect text_of(tab, ".hush") == "Hear ye! The masks come off, and the decrees are read…"
   sit_through_reading(tab)
   expect text_of(tab, "#crowns") == "0 of 3 crowns"

@@ -1,9 +1,11 @@
 import test_tabs { BrowserTab, css, open_tab, wait }
 
 import ./art/portraits { color_of }
-import ./player { aim_at, drag, open_first_barony, pick, place, text_of }
+import ./player { aim_at, choose, drag, open_first_barony, pick, place, text_of }
 import ./ruler { color_on_chart, hex, paint_at, scale_of }
+import ./rules/chart as grid { Point }
 import ./rules/realm { Courtier }
+import ./rules/samples { at, third_empire_by_height, third_empire_ideals }
 
 with test_tabs
 
@@ -67,7 +69,7 @@ test "a trial that pleased nobody takes the rings from around it" {
   expect color_on_chart(tab, 6.17, 2.17) == bare_paper
 
   // The Bishop's circle is smaller, and so can come a step closer.
-  tab.click(css("button.seat", showing: "Bishop"))
+  choose(tab, "Bishop")
   expect color_on_chart(tab, 6.17, 2.17) == bishop_purple
   expect color_on_chart(tab, 7.17, 2.17) == bare_paper
 }
@@ -83,7 +85,7 @@ test "trials that pleased only some rule out no ring, and the desk doesn't promi
     expect text_of(tab, "#readout").ends_with("Height {[1, 1, 2, 1][i]}.")
   }
 
-  tab.click(css("button.seat", showing: "Jester"))
+  choose(tab, "Jester")
   wait(50ms)
   scale = scale_of(tab)
   for tax in 1..=11 {
@@ -113,23 +115,20 @@ test "the rules say what the rings go by" {
 }
 
 // Each court has its link, a trial of every height that it can give, and its ideals.
-const sounded_courts: List<(Text, List<(Int, Int)>, List<(Int, Int)>)> = [
-  ("/", [(12, 0), (3, 5), (6, 8)], [(4, 6), (7, 10), (11, 10)]),
-  (
-    "/?realm=empire&court=3",
-    [(2, 5), (0, 10), (2, 8), (8, 7), (8, 9)],
-    [(4, 9), (10, 11), (10, 7), (6, 6), (9, 8), (2, 10)],
-  ),
+const sounded_courts: List<(Text, List<Point>, List<Point>)> = [
+  ("/", [at(12, 0), at(3, 5), at(6, 8)], [at(4, 6), at(7, 10), at(11, 10)]),
+  ("/?realm=empire&court=3", third_empire_by_height, third_empire_ideals),
 ]
 
 test "each courtier's true place keeps its ring" {
   (link, trials, ideals) = sounded_courts[each(0..2)]
   tab = open_tab(link)
-  for (tax, festivals) in trials { pick(tab, tax, festivals) }
-  for seat, (tax, festivals) in ideals {
+  for decree in trials { pick(tab, decree.tax, decree.festivals) }
+  for seat, ideal in ideals {
     courtier = Courtier.all[seat]
-    tab.click(css("button.seat", showing: courtier.title))
-    expect color_on_chart(tab, F64(tax) + 0.17, F64(festivals) + 0.17) == color_of(courtier)
+    choose(tab, courtier.title)
+    expect color_on_chart(tab, F64(ideal.tax) + 0.17, F64(ideal.festivals) + 0.17)
+      == color_of(courtier)
   }
 }
 

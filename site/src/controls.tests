@@ -1,9 +1,9 @@
-import json
-import test_tabs { css, open_blank_tab, open_tab }
+import test_tabs { css, open_tab }
 
-import ./player { aim_at, open_first_barony, pick, place, text_of }
+import ./player { aim_at, open_first_barony, open_saved, pick, place, text_of }
 import ./ruler { chart, color_on_chart, pixel }
 import ./rules/chart as grid
+import ./rules/samples { third_empire_by_height }
 import ./rules/saved { Saved }
 
 with test_tabs
@@ -78,9 +78,7 @@ test "the arrow keys aim, and Enter floats a trial" {
 }
 
 test "the last trial can be spent, and no more" {
-  tab = open_blank_tab()
-  tab.store(:local, "reign", json.encode(Saved { trials: grid.all_points[..35] }))
-  tab.visit("/")
+  tab = open_saved(Saved { trials: grid.all_points[..35] })
   pick(tab, 8, 10)
   expect text_of(tab, "#trials-left") == "0 trials left"
   expect text_of(tab, "[role=tabpanel] p").starts_with("Your trials are spent.")
@@ -89,12 +87,11 @@ test "the last trial can be spent, and no more" {
   expect tab.name_of(css("#hall")) == "The throne stands at notch 2 of 3."
 }
 
-// Here the circles are at (4, 9), (10, 11), (10, 7), (6, 6), (9, 8) and (2, 10), with radii of 4,
-// 3.5, 3, 2.5, 4.5 and 2.
 test "a trial before the largest court counts all six circles" {
   tab = open_tab("/?realm=empire&court=3")
-  for (tax, festivals, height) in [(8, 9, 4), (8, 7, 3), (0, 10, 1), (2, 8, 2), (2, 5, 0)] {
-    pick(tab, tax, festivals)
+  for height in [4, 3, 1, 2, 0] {
+    decree = third_empire_by_height[height]
+    pick(tab, decree.tax, decree.festivals)
     expect text_of(tab, "#readout").ends_with("Height {height}.")
     expect tab.name_of(css("#hall")) == "The throne stands at notch {height} of 6."
   }

@@ -1,12 +1,11 @@
 // Reads the painted digits as a player would, by their shapes.
-import json
-import test_tabs { BrowserTab, TestColor, css, open_blank_tab, wait }
+import test_tabs { BrowserTab, TestColor, css, wait }
 
 import ./player { open_saved, pick }
 import ./ruler { chart, color_on_chart, nudged, paint_at, pixel, scale_of, spot_of }
 import ./rules/chart as grid { Point }
 import ./rules/realm { Courtier }
-import ./rules/samples { at, thirty_six_trials }
+import ./rules/samples { at, third_empire_by_height, third_empire_ideals, thirty_six_trials }
 import ./rules/saved { Saved }
 
 with test_tabs
@@ -71,16 +70,9 @@ fn extent(places: [Int]) -> (Int, Int) {
   (first, last - first + 1)
 }
 
-// In this empire the circles are at (4, 9), (10, 11), (10, 7), (6, 6), (9, 8) and (2, 10), with
-// radii of 4, 3.5, 3, 2.5, 4.5 and 2. These points have heights of 0 to 4, and no court that needs
-// three decrees has a higher one.
-const by_height: List<Point> = [at(2, 5), at(0, 10), at(2, 8), at(8, 7), at(8, 9)]
-
 fn open_empire(saved: Saved) -> BrowserTab {
-  tab = open_blank_tab()
-  tab.store(:local, "reign", json.encode(Saved { ..saved, realm: :empire, number: 3 }))
+  tab = open_saved(Saved { ..saved, realm: :empire, number: 3 })
   tab.set_reduced_motion(true)
-  tab.visit("/")
   tab.resize(1280, 900, pixel_ratio: 2.0)
   tab
 }
@@ -94,25 +86,25 @@ fn read_coin(tab: BrowserTab, point: Point) -> Int {
 // Each has the number of trials that it explains, has in too few circles and has in too many.
 const maps: List<(List<Point>, Text)> = [
   ([], "1 4 0"),
-  ([at(4, 9), at(10, 11), at(10, 7), at(6, 6), at(9, 8), at(2, 10)], "5 0 0"),
+  (third_empire_ideals, "5 0 0"),
   ([at(5, 7), at(5, 8), at(9, 8), at(7, 8), at(4, 9), at(1, 9)], "0 0 5"),
 ]
 
 test "each coin has its trial's height on it, whatever the map makes of it" {
   set_time_limit(120s)
   (ideals, fits) = maps[each(0..3)]
-  var saved = Saved { trials: by_height }
+  var saved = Saved { trials: third_empire_by_height }
   for seat, ideal in ideals { saved.sketch.place(Courtier.all[seat], ideal) }
   tab = open_empire(saved)
   expect tab.texts(css(".evidence li")).map(line => line.cut(' ').0).join(" ") == fits
-  for height, point in by_height { expect read_coin(tab, point) == height }
+  for height, point in third_empire_by_height { expect read_coin(tab, point) == height }
 }
 
 test "the Vizier's marks hide no height, even when they're all round it" {
   set_time_limit(120s)
-  tab = open_empire(Saved { trials: by_height })
+  tab = open_empire(Saved { trials: third_empire_by_height })
   tab.click("Ask the Vizier")
-  for height, point in by_height { expect read_coin(tab, point) == height }
+  for height, point in third_empire_by_height { expect read_coin(tab, point) == height }
 }
 
 test "after a loss, a trial that has a star still shows its height" {
@@ -142,7 +134,7 @@ test "each lamp on the gauge has its notch on it, and the lit one has the throne
   set_time_limit(120s)
   tab = open_empire(Saved {})
   for notch in 1..=6 { expect read_lamp(tab, notch, false) == notch }
-  for height, point in by_height {
+  for height, point in third_empire_by_height {
     pick(tab, point.tax, point.festivals)
     expect read_lamp(tab, height, true) == height
   }

@@ -1,8 +1,9 @@
 // The second half of a double click or tap lands on whatever the first half left there.
-import json
 import test_tabs { BrowserTab, css, wait }
 
-import ./player { draft, open_first_barony, pick, place, text_of }
+import ./player {
+  draft, open_first_barony, open_on_phone, pick, place, save_elsewhere, saved_in, text_of,
+}
 import ./ruler { chart, pixel }
 import ./rules/samples { at }
 import ./rules/saved { Saved }
@@ -30,12 +31,6 @@ fn tap_at(tab: BrowserTab, spot: (F64, F64)) {
   tab.finger_down(top, x, y)
   tab.finger_up()
   wait(100ms)
-}
-
-fn open_on_phone() -> BrowserTab {
-  tab = open_first_barony()
-  tab.resize(390, 800)
-  tab
 }
 
 test "a double tap on a realm doesn't spend a trial on the chart behind it" {
@@ -87,15 +82,10 @@ fn set_up(tab: BrowserTab, clicks: [Text]) {
   saved.sketch.draft = [at(5, 5), at(1, 0), at(2, 0)]
   saved.sketch.place(:jester, at(1, 11))
   saved.sketch.place(:duchess, at(11, 11))
-  tab.store(:local, "reign", json.encode(saved))
+  save_elsewhere(tab, saved)
   tab.reload()
   tab.set_frame_rate(4)
   for target in clicks { tab.click(target) }
-}
-
-// A new reign's number is left out, since it's drawn at random.
-fn moves_in(tab: BrowserTab) -> Saved {
-  Saved { ..json.decode<Saved>(tab.stored(:local, "reign") else panic("it's set up")), number: 1 }
 }
 
 test "whatever is pressed twice quickly, by mouse or finger, the reign is as if it were once" {
@@ -110,15 +100,17 @@ test "whatever is pressed twice quickly, by mouse or finger, the reign is as if 
     spot = (box.x + box.width / 2.0, box.y + box.height / 2.0)
     set_up(tab, clicks)
     tap_at(tab, spot)
-    once = moves_in(tab)
+    once = saved_in(tab)
     tap_at(tab, spot)
-    expect moves_in(tab) == once
+    expect saved_in(tab) == once
 
     set_up(tab, clicks)
     (top, x, y) = on_top_at(tab, spot)
     tab.point_at(top, x, y)
     tab.double_click(top)
-    expect moves_in(tab) == once
+
+    // A new reign's number is drawn at random, and so differs from the first time.
+    expect Saved { ..saved_in(tab), number: once.number } == once
   }
 }
 

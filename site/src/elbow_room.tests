@@ -1,17 +1,15 @@
 // The courts that the page picks, as they're revealed to the player.
 import clock { FakeClock }
-import test_tabs { BrowserTab, css, open_tab, wait }
+import test_tabs { BrowserTab, open_tab, wait }
 
-import ./player { open_first_barony, pick, place, proclaim_blindly, revealed_ideals, text_of }
+import ./player {
+  ask_for_todays, begin_new, open_first_barony, pick, place, proclaim_blindly, revealed_ideals,
+  text_of,
+}
 import ./rules/realm { Realm }
 import ./rules/samples { is_crowded }
 
 with test_tabs
-
-fn begin_new(tab: BrowserTab, realm: Realm) {
-  tab.click("New reign")
-  tab.click(css(".realm", showing: realm.title))
-}
 
 fn expect_elbow_room(tab: BrowserTab, realm: Realm) {
   proclaim_blindly(tab)
@@ -44,17 +42,12 @@ test "another empire has elbow room, and isn't the one before it" {
 // This is 09:00 UTC on 12 January 2027.
 const january_12 = 1_799_744_400_000
 
-fn begin_todays(tab: BrowserTab) {
-  tab.click("New reign")
-  tab.click("Today’s kingdom")
-}
-
 test "two browsers get the same kingdom today, and asking again carries on with it" {
   with Clock = FakeClock { ms: january_12 } {
     (tab, friend) = (open_tab("/"), open_tab("/?realm=empire&court=3", browser: "friend"))
-    for player in [tab, friend] { begin_todays(player) }
+    for player in [tab, friend] { ask_for_todays(player) }
     pick(tab, 6, 6)
-    begin_todays(tab)
+    ask_for_todays(tab)
     expect text_of(tab, "#court, #trials-left") == "Kingdom no. 20270174 | 51 trials left"
     expect text_of(friend, "#court, #trials-left") == "Kingdom no. 20270174 | 52 trials left"
     for player in [tab, friend] { expect_elbow_room(player, :kingdom) }
@@ -68,7 +61,7 @@ test "each day to the end of January has its own kingdom, with elbow room" {
     var names = List<Text>()
     for _ in 12..=31 {
       tab = open_tab("/")
-      begin_todays(tab)
+      ask_for_todays(tab)
       names.push(text_of(tab, "#court"))
       expect_elbow_room(tab, :kingdom)
       tab.close()

@@ -1,13 +1,12 @@
 // The pointer has to agree with the paint. The first test knows nothing of where a mark is put or
 // what shape it has. It crowds four dots at random, and tells what's at a spot by its color.
-import json
 import math { tau }
 import random
-import test_tabs { BrowserTab, TestColor, open_blank_tab, wait }
+import test_tabs { BrowserTab, TestColor, wait }
 
 import ./art/marks { crimson, is_on_shield }
 import ./art/portraits { color_of }
-import ./player { open_saved, point_to, press_along, text_of }
+import ./player { open_saved, point_to, press_along, save_elsewhere, text_of }
 import ./ruler { hex, nudged, paint_at, scale_of }
 import ./rules/chart as grid { Point }
 import ./rules/realm { Courtier }
@@ -72,9 +71,7 @@ test "whatever is painted at a spot is what's read out, clicked and dragged" {
   set_time_limit(120s)
   (seed, width) = each((1, 1280), (2, 390), (3, 820), (4, 1920))
   crowd = crowd_from(seed)
-  tab = open_blank_tab()
-  tab.store(:local, "reign", json.encode(crowd))
-  tab.visit("/")
+  tab = open_saved(crowd)
   tab.resize(width, 1000)
   wait(50ms)
   tab.set_frame_rate(4)
@@ -105,9 +102,7 @@ test "whatever is painted at a spot is what's read out, clicked and dragged" {
 
 // Along each ray from a shield's middle, the paint has to end where the pointer's reach does.
 test "a shield is picked right up to its painted edge, all the way round" {
-  tab = open_blank_tab()
-  tab.store(:local, "reign", json.encode(Saved { sketch: Sketch { draft: [at(5, 5)] } }))
-  tab.visit("/")
+  tab = open_saved(Saved { sketch: Sketch { draft: [at(5, 5)] } })
   tab.resize(1280, 900, pixel_ratio: 3.0)
   wait(50ms)
   scale = scale_of(tab)
@@ -143,7 +138,7 @@ test "the mottoes are out of the field, where no coin covers them" {
   var crowded = Saved { trials: grid_of([0, 5, 10, 15, 45, 50, 55, 60], [0, 1, 11, 12]) }
   crowded.sketch.place(:jester, at(1, 10))
   crowded.sketch.place(:duchess, at(11, 2))
-  tab.store(:local, "reign", json.encode(crowded))
+  save_elsewhere(tab, crowded)
   wait(50ms)
   expect text_of(tab, "#trials-left") == "4 trials left"
     and paint_across(tab, tax, outside) == motto

@@ -1,28 +1,10 @@
 // Two fingers on the chart make no move.
 import random
-import test_tabs { BrowserTab, css, wait }
+import test_tabs { css, wait }
 
-import ./player { draft, open_first_barony, place, text_of }
-import ./ruler { chart, pixel }
+import ./player { draft, open_on_phone, place, put_down, slide, tap_chart, text_of }
 
 with test_tabs
-
-fn open_on_phone() -> BrowserTab {
-  tab = open_first_barony()
-  tab.resize(390, 800)
-  tab.set_frame_rate(4)
-  tab
-}
-
-fn put_down(tab: BrowserTab, finger: Int, spot: (F64, F64)) {
-  (x, y) = pixel(tab, spot.0, spot.1)
-  tab.finger_down(chart(), x, y, finger: finger)
-}
-
-fn slide(tab: BrowserTab, finger: Int, spot: (F64, F64)) {
-  (x, y) = pixel(tab, spot.0, spot.1)
-  tab.finger_move(chart(), x, y, finger: finger)
-}
 
 test "a pinch makes no move, whichever finger lifts first, and the next tap does" {
   set_time_limit(120s)
@@ -36,8 +18,7 @@ test "a pinch makes no move, whichever finger lifts first, and the next tap does
   expect text_of(tab, "#trials-left") == "36 trials left" and tab.stored(:local, "reign") is none
 
   tab.click("Try")
-  put_down(tab, 1, (4.0, 4.0))
-  tab.finger_up()
+  tap_chart(tab, (4.0, 4.0))
   expect text_of(tab, "#news") == "20% tax, 4 festival days: the throne stands 1 notch high."
   expect text_of(tab, "#trials-left") == "35 trials left"
 }
@@ -111,8 +92,7 @@ test "whatever fingers do once two are down, the reign is as it was, and one fin
     expect tab.stored(:local, "reign") == before
 
     tab.press("t")
-    put_down(tab, 1, dot)
-    tab.finger_up()
+    tap_chart(tab, dot)
     expect text_of(tab, "#trials-left") == "{35 - round} trials left"
     wait(1s)
   }
@@ -135,7 +115,6 @@ test "fingers that lift behind a dialog don't leave the chart dead" {
   tab.press_in("How to rule", "enter")
   for finger in [1, 2] { tab.finger_up(finger: finger) }
   tab.press("escape")
-  put_down(tab, 1, (6.0, 6.0))
-  tab.finger_up()
+  tap_chart(tab, (6.0, 6.0))
   expect text_of(tab, "#trials-left") == "35 trials left"
 }

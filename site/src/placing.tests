@@ -2,8 +2,8 @@
 import random
 import test_tabs { BrowserTab, css, wait }
 
-import ./player { aim_at, drag, open_first_barony, pick, place, text_of }
-import ./ruler { chart, pixel }
+import ./player { aim_at, choose, drag, open_first_barony, pick, place, tap_chart, text_of }
+import ./ruler { chart }
 
 with test_tabs
 
@@ -17,14 +17,10 @@ fn press_dot(tab: BrowserTab, way: Way, tax: Int, festivals: Int) {
       tab.double_click(chart())
     }
     :tap | :double_tap => for _ in 0..if way == :tap { 1 } else { 2 } {
-      (x, y) = pixel(tab, F64(tax), F64(festivals))
-      tab.finger_down(chart(), x, y)
-      tab.finger_up()
+      tap_chart(tab, (F64(tax), F64(festivals)))
     }
   }
 }
-
-fn choose(tab: BrowserTab, title: Str) { tab.click(css("button.seat", showing: title)) }
 
 test "each courtier can be clicked onto the dot that the Vizier names, though it's taken" {
   set_time_limit(120s)

@@ -4,17 +4,44 @@ import test_tabs { BrowserTab, css, open_blank_tab, open_tab, wait }
 
 import ./ruler { chart, pixel }
 import ./rules/chart as grid { Point, all_points }
+import ./rules/realm { Realm }
 import ./rules/saved { Saved }
 
 // In this court the Jester is at (4, 6) with radius 4, the Duchess at (7, 10) with radius 3.5, and
 // the Bishop at (11, 10) with radius 3. Points are in steps, so a tax of 4 is 20%.
 pub fn open_first_barony() -> BrowserTab { open_tab("/") }
 
+pub fn open_on_phone() -> BrowserTab {
+  tab = open_first_barony()
+  tab.resize(390, 800)
+  tab.set_frame_rate(4)
+  tab
+}
+
 pub fn open_saved(saved: Saved) -> BrowserTab {
   tab = open_blank_tab()
-  tab.store(:local, "reign", json.encode(saved))
+  save_elsewhere(tab, saved)
   tab.visit("/")
   tab
+}
+
+// Saves as another tab would. A tab that's frozen, or in the back/forward cache, doesn't hear it.
+pub fn save_elsewhere(tab: BrowserTab, saved: Saved, is_heard: Bool = true) {
+  tab.store(:local, "reign", json.encode(saved), is_heard: is_heard)
+}
+
+pub fn saved_in(tab: BrowserTab) -> Saved {
+  json.decode<Saved>(tab.stored(:local, "reign") else panic("nothing is saved"))
+}
+
+pub fn begin_new(tab: BrowserTab, realm: Realm) {
+  tab.click("New reign")
+  tab.click(css(".realm", showing: realm.title))
+}
+
+pub fn ask_for_todays(tab: BrowserTab) {
+  tab.click("New reign")
+  tab.click("Today’s kingdom")
 }
 
 pub fn text_of(tab: BrowserTab, selector: Str) -> Text { tab.texts(css(selector)).join(" | ") }
@@ -50,8 +77,25 @@ pub fn drag(tab: BrowserTab, from: (Int, Int), to: (Int, Int)) {
   tab.pointer_up()
 }
 
+pub fn put_down(tab: BrowserTab, finger: Int, spot: (F64, F64)) {
+  (x, y) = pixel(tab, spot.0, spot.1)
+  tab.finger_down(chart(), x, y, finger: finger)
+}
+
+pub fn slide(tab: BrowserTab, finger: Int, spot: (F64, F64)) {
+  (x, y) = pixel(tab, spot.0, spot.1)
+  tab.finger_move(chart(), x, y, finger: finger)
+}
+
+pub fn tap_chart(tab: BrowserTab, spot: (F64, F64)) {
+  put_down(tab, 1, spot)
+  tab.finger_up()
+}
+
+pub fn choose(tab: BrowserTab, title: Str) { tab.click(css("button.seat", showing: title)) }
+
 pub fn place(tab: BrowserTab, title: Str, tax: Int, festivals: Int) {
-  tab.click(css("button.seat", showing: title))
+  choose(tab, title)
   pick(tab, tax, festivals)
 }
 
@@ -66,6 +110,12 @@ pub fn draft(tab: BrowserTab, decrees: [(Int, Int)]) {
   for (tax, festivals) in decrees { pick(tab, tax, festivals) }
 }
 
+// This is for a draft that leaves someone out by the player's map, so that the page asks first.
+pub fn proclaim_anyway(tab: BrowserTab) {
+  tab.click("Proclaim all three")
+  tab.click("Proclaim")
+}
+
 // A long wait is quicker with few frames to draw.
 pub fn sit_through_reading(tab: BrowserTab) {
   tab.set_frame_rate(4)
@@ -78,8 +128,7 @@ pub fn proclaim_blindly(tab: BrowserTab) {
   tab.click("Decree")
   tab.focus(chart())
   for key in ["right", "enter", "right", "enter", "right", "enter"] { tab.press(key) }
-  tab.click("Proclaim all three")
-  tab.click("Proclaim")
+  proclaim_anyway(tab)
   tab.reload()
 }
 

@@ -2,9 +2,10 @@
 import test_tabs { BrowserTab }
 
 import ./player {
-  draft, open_first_barony, pick, place, point_to, press_along, sit_through_reading, text_of,
+  draft, open_first_barony, pick, place, point_to, press_along, proclaim_anyway, put_down,
+  sit_through_reading, slide, text_of,
 }
-import ./ruler { chart, color_on_chart, pixel }
+import ./ruler { chart, color_on_chart }
 
 with test_tabs
 
@@ -39,9 +40,8 @@ test "a finger drags a small portrait on a phone" {
   start = each(her_left, her_top)
   tab = open_with_duchess_on_a_trial()
   tab.resize(390, 800)
-  (from, to) = (pixel(tab, start.0, start.1), pixel(tab, 2.0, 2.0))
-  tab.finger_down(chart(), from.0, from.1)
-  tab.finger_move(chart(), to.0, to.1)
+  put_down(tab, 1, start)
+  slide(tab, 1, (2.0, 2.0))
   tab.finger_up()
   expect text_of(tab, ".whereabouts") == duchess_moved
   expect text_of(tab, "#trials-left") == "35 trials left"
@@ -148,8 +148,7 @@ test "after the verdict, it's the true portraits that are pointed at" {
   tab.click("Try")
   pick(tab, 7, 10)
   draft(tab, [(6, 8), (0, 0), (11, 7)])
-  tab.click("Proclaim all three")
-  tab.click("Proclaim")
+  proclaim_anyway(tab)
   sit_through_reading(tab)
   point_to(tab, (6.42, 10.36))
   expect text_of(tab, "#readout").starts_with("35% tax, 10 festival days.")

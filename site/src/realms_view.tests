@@ -1,7 +1,8 @@
 import test_tabs { BrowserTab, css, open_blank_tab, open_tab }
 
 import ./player {
-  draft, map_first_barony, open_first_barony, pick, place, sit_through_reading, text_of,
+  ask_for_todays, begin_new, draft, map_first_barony, open_first_barony, pick, place,
+  proclaim_anyway, sit_through_reading, text_of,
 }
 
 with test_tabs
@@ -50,8 +51,7 @@ test "an empire's sixth courtier has a key, and its winner is offered no larger 
   tab.press("6")
   expect text_of(tab, ".chosen b") == "General"
   draft(tab, [(10, 10), (5, 7), (9, 1)])
-  tab.click("Proclaim all three")
-  tab.click("Proclaim")
+  proclaim_anyway(tab)
   sit_through_reading(tab)
   expect text_of(tab, "#verdict, #crowns") == "Your Majesty the Bold | 2 of 3 crowns"
   expect text_of(tab, ".what-next button") == "Another empire | Share how it went"
@@ -60,8 +60,7 @@ test "an empire's sixth courtier has a key, and its winner is offered no larger 
 test "a loss is written down too, and leads to another try" {
   tab = open_first_barony()
   draft(tab, [(0, 0), (1, 0), (2, 0)])
-  tab.click("Proclaim all three")
-  tab.click("Proclaim")
+  proclaim_anyway(tab)
   tab.reload()
   expect not tab.is_visible("On to the duchy")
   tab.click("Another barony")
@@ -73,8 +72,7 @@ test "a loss is written down too, and leads to another try" {
 test "a reign is written down under its own realm" {
   tab = open_tab("/?realm=kingdom&court=1")
   draft(tab, [(0, 0), (1, 0), (2, 0)])
-  tab.click("Proclaim all three")
-  tab.click("Proclaim")
+  proclaim_anyway(tab)
   tab.click("New reign")
   expect text_of(tab, ".record") == "Not yet ruled | Not yet ruled | Won 0 of 1 | Not yet ruled"
 }
@@ -82,8 +80,7 @@ test "a reign is written down under its own realm" {
 test "a new reign that interrupts the reading hears no more of it" {
   tab = open_first_barony()
   win_first_barony(tab)
-  tab.click("New reign")
-  tab.click(css(".realm", showing: "Duchy"))
+  begin_new(tab, :duchy)
   sit_through_reading(tab)
   expect text_of(tab, "#news") == "Pick a point on the chart, and watch your throne."
 }
@@ -95,8 +92,7 @@ test "today's court goes by the local date, and asking again carries on with it"
   tab.set_time_zone("Pacific/Honolulu")
   tab.visit("/")
   for tax in 0..2 {
-    tab.click("New reign")
-    tab.click("Today’s kingdom")
+    ask_for_todays(tab)
     expect text_of(tab, "#court") == "Kingdom no. 20270228"
     pick(tab, tax, 0)
   }

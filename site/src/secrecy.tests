@@ -1,7 +1,7 @@
 // Only the total is shown, so two courts that give the same heights have to look the same.
 import test_tabs { BrowserTab, TestColor, css, open_tab, wait }
 
-import ./player { aim_at, draft, pick, place }
+import ./player { aim_at, choose, draft, pick, place }
 
 with test_tabs
 
@@ -39,7 +39,7 @@ test "nothing on the page tells who approved, until the proclamation" {
   (first, second) = (play_barony(1), play_barony(52))
   expect first.texts(css("#forecast")) == second.texts(css("#forecast"))
   for tab in [first, second] {
-    tab.click(css("button.seat", showing: "Bishop"))
+    choose(tab, "Bishop")
     aim_at(tab, 3, 5)
   }
 

@@ -2,7 +2,10 @@ import json
 import random
 import test_tabs { BrowserTab, css, open_tab }
 
-import ./player { draft, open_first_barony, open_saved, pick, place, text_of }
+import ./player {
+  begin_new, draft, open_first_barony, open_saved, pick, place, proclaim_anyway, save_elsewhere,
+  text_of,
+}
 import ./rules/counsel { Counsel }
 import ./rules/pinned { pinned_courts }
 import ./rules/samples { at }
@@ -30,8 +33,7 @@ test "a finished reign is shared with its crowns" {
   tab = open_first_barony()
   pick(tab, 5, 5)
   draft(tab, [(6, 8), (0, 0), (11, 7)])
-  tab.click("Proclaim all three")
-  tab.click("Proclaim")
+  proclaim_anyway(tab)
   tab.reload()
   tab.click("Share how it went")
   expect (tab.copied() else "").starts_with(
@@ -94,8 +96,7 @@ test "an old link gives the court that it always did" {
   pinned = pinned_courts[each(0..4)]
   tab = open_tab("/?realm={pinned.realm.name}&court={pinned.number}")
   draft(tab, [(0, 0), (1, 0), (2, 0)])
-  tab.click("Proclaim all three")
-  tab.click("Proclaim")
+  proclaim_anyway(tab)
   tab.reload()
   expect tab.texts(css(".whereabouts"))
     == pinned.ideals.map(ideal => "Hid at {ideal.describe_briefly()}")
@@ -114,11 +115,6 @@ fn open_with_a_question() -> (BrowserTab, BrowserTab) {
   (first, second)
 }
 
-fn begin_an_empire(tab: BrowserTab) {
-  tab.click("New reign")
-  tab.click(css(".realm", showing: "Empire"))
-}
-
 test "a link's question names the reign that would be lost" {
   (_, second) = open_with_a_question()
   expect question_in(second) == "This abandons your reign in Barony no. 1."
@@ -128,7 +124,7 @@ test "a link asks again about an empire that was begun while its question was op
   set_time_limit(120s)
   answer = each("Keep my reign", "Take it")
   (first, second) = open_with_a_question()
-  begin_an_empire(first)
+  begin_new(first, :empire)
   pick(first, 6, 6)
   empire = text_of(first, "#court")
   second.click("Take it")
@@ -171,7 +167,7 @@ test "a link asks again after moves that undo each other" {
 test "a link asks only once if the other tab did nothing, or has no work to lose" {
   set_time_limit(120s)
   (first, second) = open_with_a_question()
-  if each(false, true) { begin_an_empire(first) }
+  if each(false, true) { begin_new(first, :empire) }
   second.click("Take it")
   for tab in [first, second] {
     expect text_of(tab, "#court, #trials-left, dialog") == "Duchy no. 77 | 44 trials left"
@@ -206,7 +202,7 @@ test "whatever another tab saves, heard or not, a link takes only the reign that
   tab = open_saved(saves[0].0)
   for _ in 0..6 {
     var standing = rng.below(7)
-    tab.store(:local, "reign", json.encode(saves[standing].0))
+    save_elsewhere(tab, saves[standing].0)
     tab.visit(link_to_duchy)
     tab.set_frame_rate(4)
     while saves[standing].1 is some(name) {
@@ -217,7 +213,7 @@ test "whatever another tab saves, heard or not, a link takes only the reign that
       for _ in 0..rng.below(4) {
         standing = if rng.below(3) == 0 { asked_about } else { rng.below(saves.size) }
         is_heard = rng.below(2) == 0
-        tab.store(:local, "reign", json.encode(saves[standing].0), is_heard: is_heard)
+        save_elsewhere(tab, saves[standing].0, is_heard: is_heard)
         if is_heard and standing != asked_about { has_heard_a_move = true }
       }
 
@@ -234,7 +230,7 @@ test "whatever another tab saves, heard or not, a link takes only the reign that
 test "a second press on Take it doesn't answer the question that the first one brought up" {
   tab = open_saved(other_saves()[0].0)
   tab.visit(link_to_duchy)
-  tab.store(:local, "reign", json.encode(other_saves()[1].0))
+  save_elsewhere(tab, other_saves()[1].0)
   match each("mouse", "finger", "key") {
     "mouse" => tab.double_click("Take it")
     "finger" => for _ in 0..2 { tab.tap("Take it") }

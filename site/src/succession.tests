@@ -1,7 +1,10 @@
 import json
-import test_tabs { BrowserTab, css, open_blank_tab }
+import test_tabs { css, open_blank_tab }
 
-import ./player { aim_at, draft, open_first_barony, pick, place, sit_through_reading, text_of }
+import ./player {
+  aim_at, ask_for_todays, draft, open_first_barony, pick, place, proclaim_anyway, save_elsewhere,
+  sit_through_reading, text_of,
+}
 import ./rules/samples { at }
 
 with test_tabs
@@ -24,8 +27,7 @@ test "a reload keeps the trials, the map, the draft and the throne's height" {
 test "a reload in the middle of the reading doesn't escape the verdict" {
   tab = open_first_barony()
   draft(tab, [(0, 0), (1, 0), (4, 6)])
-  tab.click("Proclaim all three")
-  tab.click("Proclaim")
+  proclaim_anyway(tab)
   tab.reload()
   expect text_of(tab, "#crowns") == "0 of 3 crowns"
   expect text_of(tab, "#news")
@@ -100,17 +102,12 @@ test "a reign that was saved long ago comes back with its heights, its map and i
   expect text_of(tab, ".draft span").starts_with("10% tax, 9 festival days | Not yet")
 }
 
-// A tab that's frozen, or in the back/forward cache, doesn't hear what other tabs save.
-fn save_unheard(tab: BrowserTab, saved: Saved) {
-  tab.store(:local, "reign", json.encode(saved), is_heard: false)
-}
-
 const newer_reign = Saved { realm: :empire, number: 5, trials: [at(1, 1)], latest: at(1, 1) }
 
 test "a tab that missed a new reign catches up, and doesn't bring its old one back" {
   tab = open_first_barony()
   tab.click(each("Try", "Map", "Decree"))
-  save_unheard(tab, newer_reign)
+  save_elsewhere(tab, newer_reign, is_heard: false)
   pick(tab, 6, 6)
   expect text_of(tab, "#court, #trials-left") == "Empire no. 5 | 59 trials left"
   expect tab.stored(:local, "reign") == json.encode(newer_reign)
@@ -123,9 +120,8 @@ test "a tab that missed the proclamation can't proclaim again" {
   draft(tab, [(6, 8), (0, 0), (11, 7)])
   var lost = Saved { is_proclaimed: true }
   lost.sketch.draft = [at(0, 0), at(1, 0), at(2, 0)]
-  save_unheard(tab, lost)
-  tab.click("Proclaim all three")
-  tab.click("Proclaim")
+  save_elsewhere(tab, lost, is_heard: false)
+  proclaim_anyway(tab)
   tab.reload()
   expect text_of(tab, "#crowns") == "0 of 3 crowns" and tab.stored(:local, "annals") is none
 }
@@ -133,19 +129,21 @@ test "a tab that missed the proclamation can't proclaim again" {
 // The tests begin on 1 March 2027, whose number is 20270332.
 test "a tab that missed the start of today's court carries on with it" {
   tab = open_first_barony()
-  save_unheard(tab, Saved { realm: :kingdom, number: 20_270_332, trials: [at(1, 1)] })
-  tab.click("New reign")
-  tab.click("Today’s kingdom")
+  save_elsewhere(
+    tab,
+    Saved { realm: :kingdom, number: 20_270_332, trials: [at(1, 1)] },
+    is_heard: false,
+  )
+  ask_for_todays(tab)
   expect text_of(tab, "#court, #trials-left") == "Kingdom no. 20270332 | 51 trials left"
 }
 
 test "a tab that missed a new reign doesn't throw it away from under an old verdict" {
   tab = open_first_barony()
   draft(tab, [(0, 0), (1, 0), (2, 0)])
-  tab.click("Proclaim all three")
-  tab.click("Proclaim")
+  proclaim_anyway(tab)
   tab.reload()
-  save_unheard(tab, newer_reign)
+  save_elsewhere(tab, newer_reign, is_heard: false)
   tab.click("Another barony")
   expect tab.stored(:local, "reign") == json.encode(newer_reign)
   expect text_of(tab, "#court, #trials-left") == "Empire no. 5 | 59 trials left"
@@ -156,7 +154,7 @@ test "the dialog of realms warns of a reign that its tab had missed, before aban
   choice = each(css(".realm", showing: "Kingdom"), "Today’s kingdom")
   tab = open_first_barony()
   tab.click("New reign")
-  save_unheard(tab, newer_reign)
+  save_elsewhere(tab, newer_reign, is_heard: false)
   tab.click(choice)
   expect tab.stored(:local, "reign") == json.encode(newer_reign)
   expect text_of(tab, ".caution") == "This abandons the reign that you’re in."
@@ -168,7 +166,7 @@ test "a link asks again if its tab missed a new reign while the question was ope
   tab = open_first_barony()
   pick(tab, 5, 5)
   tab.visit("/?realm=duchy&court=77")
-  save_unheard(tab, newer_reign)
+  save_elsewhere(tab, newer_reign, is_heard: false)
   tab.click("Take it")
   expect tab.stored(:local, "reign") == json.encode(newer_reign)
   tab.click("Take it")
@@ -180,8 +178,7 @@ test "a reign that can't be saved goes on, and is saved once there's room" {
   has_saved_before = each(true, false)
   if has_saved_before { pick(tab, 1, 1) }
   tab.set_storage_full(true)
-  tab.click("New reign")
-  tab.click("Today’s kingdom")
+  ask_for_todays(tab)
   for tax in 0..3 { pick(tab, tax, 0) }
   expect text_of(tab, "#court, #trials-left") == "Kingdom no. 20270332 | 49 trials left"
   tab.set_storage_full(false)

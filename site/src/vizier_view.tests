@@ -1,8 +1,8 @@
-import json
 import test_tabs { BrowserTab, css, open_tab }
 
 import ./player {
-  aim_at, draft, map_first_barony, open_first_barony, open_saved, pick, place, press_along, text_of,
+  aim_at, begin_new, choose, draft, map_first_barony, open_first_barony, open_saved, pick, place,
+  press_along, proclaim_anyway, save_elsewhere, saved_in, text_of,
 }
 import ./ruler { color_on_chart, marked_dots }
 import ./rules/samples { at, grid_of, seventeen_doubts, thirty_six_trials, twenty_trials }
@@ -20,10 +20,6 @@ fn tally_in(tab: BrowserTab) -> Text { text_of(tab, "#trials-left, #par, #counte
 fn is_out_of_date(tab: BrowserTab) -> Bool {
   expect text_of(tab, "#report-age") is "His report" | "His report is out of date"
   text_of(tab, "#report-age") != "His report"
-}
-
-fn saved_in(tab: BrowserTab) -> Saved {
-  json.decode<Saved>(tab.stored(:local, "reign") else panic("nothing is saved"))
 }
 
 test "an audience counts once toward par, and its report goes out of date but stays" {
@@ -85,7 +81,7 @@ test "a marked dot keeps its ring, and its slice of each circle that it's in" {
   tab = open_saved(Saved { trials: twenty_trials })
   tab.click(ask)
   place(tab, "Duchess", 7, 10)
-  tab.click(css("button.seat", showing: "Bishop"))
+  choose(tab, "Bishop")
   expect color_on_chart(tab, 8.33, 9.0) == "#dc4d9b" and color_on_chart(tab, 8.48, 9.0) == "#8a5be0"
 }
 
@@ -163,8 +159,7 @@ test "he reckons an empire, and leaves at the proclamation" {
   expect report_in(tab) == "The Jester could be at 30% tax, 9 days. | 66 dots are in doubt."
   expect marked_dots(tab).size == 66
   draft(tab, [(0, 0), (6, 6), (12, 3)])
-  tab.click("Proclaim all three")
-  tab.click("Proclaim")
+  proclaim_anyway(tab)
   (proclaimed, news) = (saved_in(tab), text_of(tab, "#news"))
   tab.press("v")
   expect report_in(tab) == "" and not tab.is_visible(ask) and marked_dots(tab).is_empty()
@@ -211,7 +206,7 @@ test "a tab that missed an audience catches up, and neither pays for it again no
   tab = open_saved(Saved { trials: twenty_trials })
   var elsewhere = saved_in(tab).restore()
   _ = elsewhere.consult()
-  tab.store(:local, "reign", json.encode(Saved.of(elsewhere)), is_heard: false)
+  save_elsewhere(tab, Saved.of(elsewhere), is_heard: false)
   if each(true, false) { tab.click(ask) } else { pick(tab, 0, 0) }
   expect text_of(tab, "#counted") == "20 trials and 1 audience" and not is_out_of_date(tab)
 }
@@ -219,8 +214,7 @@ test "a tab that missed an audience catches up, and neither pays for it again no
 test "a new reign begins with no report and no audiences" {
   tab = open_saved(Saved { trials: twenty_trials })
   tab.click(ask)
-  tab.click("New reign")
-  tab.click(css(".realm", showing: "Barony"))
+  begin_new(tab, :barony)
   expect report_in(tab) == "" and tally_in(tab) == "36 trials left | 0 used, par 24"
 }
 

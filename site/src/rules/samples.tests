@@ -25,3 +25,11 @@ pub const seventeen_doubts: List<Point> = dots([
   (20, 9), (20, 12), (25, 8), (30, 7), (35, 7), (40, 7), (40, 9), (40, 10), (45, 7), (45, 8),
   (45, 12), (50, 7), (50, 9), (50, 12), (55, 6), (60, 7), (60, 12),
 ])
+
+// These are the ideals in Empire no. 3, whose radii are 4, 3.5, 3, 2.5, 4.5 and 2.
+pub const third_empire_ideals: List<Point> = [
+  at(4, 9), at(10, 11), at(10, 7), at(6, 6), at(9, 8), at(2, 10),
+]
+
+// These have heights of 0 to 4 there, and no court that needs three decrees has a higher one.
+pub const third_empire_by_height: List<Point> = [at(2, 5), at(0, 10), at(2, 8), at(8, 7), at(8, 9)]
