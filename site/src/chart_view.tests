@@ -1,4 +1,4 @@
-import test_tabs { BrowserTab, css, open_tab, wait }
+import test_tabs { css, open_tab, wait }
 
 import ./art/portraits { color_of }
 import ./player { aim_at, choose, drag, open_first_barony, pick, place, text_of }
@@ -170,21 +170,4 @@ test "a circle is lifted by its button, or by Delete" {
   expect text_of(tab, ".whereabouts") == "15% tax, 3 days | Not on your map | Not on your map"
   tab.click("Lift the Jester off the map")
   expect text_of(tab, ".whereabouts") == "Not on your map | Not on your map | Not on your map"
-}
-
-// A few pixels across a coin's digit, which tell one digit from another in any font.
-fn digit_at(tab: BrowserTab, tax: F64, festivals: F64) -> List<Text> {
-  [-0.1, 0.0, 0.12].flat_map(up => {
-    [-0.08, 0.0, 0.08].map(right => color_on_chart(tab, tax + right, festivals + up))
-  })
-}
-
-test "coins of the same height have the same digit, and others don't" {
-  tab = open_first_barony()
-
-  // In this window the chart's points are a whole number of pixels apart.
-  tab.resize(1500, 892)
-  for (tax, festivals) in [(6, 8), (8, 10), (3, 3), (11, 8)] { pick(tab, tax, festivals) }
-  (two, one) = (digit_at(tab, 6.0, 8.0), digit_at(tab, 3.0, 3.0))
-  expect digit_at(tab, 8.0, 10.0) == two and digit_at(tab, 11.0, 8.0) == one and one != two
 }

@@ -1,7 +1,7 @@
 import test_tabs { css, open_tab }
 
-import ./player { aim_at, open_first_barony, open_saved, pick, place, text_of }
-import ./ruler { chart, color_on_chart, pixel }
+import ./player { aim_at, open_first_barony, open_saved, pick, place, put_down, tap_chart, text_of }
+import ./ruler { chart, color_on_chart }
 import ./rules/chart as grid
 import ./rules/samples { third_empire_by_height }
 import ./rules/saved { Saved }
@@ -49,21 +49,13 @@ test "a press that slides away, is escaped or misses the field costs nothing" {
   expect text_of(tab, "#trials-left") == "36 trials left"
 }
 
-test "an interrupted touch costs nothing, and nor does a tap with a second finger beside it" {
+test "an interrupted touch costs nothing, and the next tap is a trial" {
   tab = open_first_barony()
-  (x, y) = pixel(tab, 4.0, 6.0)
-  tab.finger_down(chart(), x, y)
+  put_down(tab, 1, (4.0, 6.0))
   tab.cancel_touch()
   expect text_of(tab, "#trials-left") == "36 trials left"
 
-  tab.finger_down(chart(), x, y)
-  tab.finger_down(chart(), x + 100.0, y, finger: 2)
-  tab.finger_up(finger: 2)
-  tab.finger_up()
-  expect text_of(tab, "#trials-left") == "36 trials left"
-
-  tab.finger_down(chart(), x, y)
-  tab.finger_up()
+  tap_chart(tab, (4.0, 6.0))
   expect text_of(tab, "#news").starts_with("20% tax, 6 festival days")
   expect text_of(tab, "#trials-left") == "35 trials left"
 }

@@ -1,7 +1,7 @@
 // Reads the painted digits as a player would, by their shapes.
 import test_tabs { BrowserTab, TestColor, css, wait }
 
-import ./player { open_saved, pick }
+import ./player { open_first_barony, open_saved, pick }
 import ./ruler { chart, color_on_chart, nudged, paint_at, pixel, scale_of, spot_of }
 import ./rules/chart as grid { Point }
 import ./rules/realm { Courtier }
@@ -98,6 +98,15 @@ test "each coin has its trial's height on it, whatever the map makes of it" {
   tab = open_empire(saved)
   expect tab.texts(css(".evidence li")).map(line => line.cut(' ').0).join(" ") == fits
   for height, point in third_empire_by_height { expect read_coin(tab, point) == height }
+}
+
+test "a coin that's just been tried can be read on a screen of ordinary sharpness too" {
+  set_time_limit(120s)
+  tab = open_first_barony()
+  tab.resize(1500, 892)
+  decrees = [at(6, 8), at(8, 10), at(3, 3), at(11, 8)]
+  for decree in decrees { pick(tab, decree.tax, decree.festivals) }
+  expect decrees.map(decree => read_coin(tab, decree)) == [2, 2, 1, 1]
 }
 
 test "the Vizier's marks hide no height, even when they're all round it" {

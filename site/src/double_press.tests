@@ -2,7 +2,7 @@
 import test_tabs { BrowserTab, css, wait }
 
 import ./player {
-  draft, open_first_barony, open_on_phone, pick, place, save_elsewhere, saved_in, text_of,
+  aim_at, draft, open_first_barony, open_on_phone, pick, place, save_elsewhere, saved_in, text_of,
 }
 import ./ruler { chart, pixel }
 import ./rules/samples { at }
@@ -33,12 +33,27 @@ fn tap_at(tab: BrowserTab, spot: (F64, F64)) {
   wait(100ms)
 }
 
+test "a double click on a realm doesn't spend a trial on the chart behind it" {
+  tab = open_first_barony()
+  tab.click("New reign")
+  tab.double_click(css(".realm", showing: "Duchy"))
+  expect text_of(tab, "#trials-left") == "44 trials left"
+}
+
 test "a double tap on a realm doesn't spend a trial on the chart behind it" {
   tab = open_on_phone()
   tab.click("New reign")
   spot = spot_in(tab, css(".realm", showing: "Duchy"))
   for _ in 0..2 { tap_at(tab, spot) }
   expect text_of(tab, "#trials-left") == "44 trials left"
+}
+
+test "a double click drafts a decree, and doesn't strike it out again" {
+  tab = open_first_barony()
+  tab.click("Decree")
+  aim_at(tab, 3, 3)
+  tab.double_click(chart())
+  expect text_of(tab, ".draft span").starts_with("15% tax, 3 festival days |")
 }
 
 test "a double tap drafts a decree, and doesn't strike it out again" {

@@ -1,7 +1,7 @@
 import test_tabs
 
-import ./player { aim_at, open_first_barony, pick, place, text_of }
-import ./ruler { chart, color_on_chart }
+import ./player { open_first_barony, pick, place, text_of }
+import ./ruler { color_on_chart }
 
 with test_tabs
 
@@ -34,12 +34,4 @@ test "the forecast goes by the player's map, and not by the secret" {
   place(tab, "Bishop", 5, 10)
   tab.click("Decree")
   expect text_of(tab, "#forecast") == "If your map is right, everyone is pleased."
-}
-
-test "a double click drafts a decree, and doesn't strike it out again" {
-  tab = open_first_barony()
-  tab.click("Decree")
-  aim_at(tab, 3, 3)
-  tab.double_click(chart())
-  expect text_of(tab, ".draft span").starts_with("15% tax, 3 festival days |")
 }

@@ -2,7 +2,10 @@
 import random
 import test_tabs { css, wait }
 
-import ./player { draft, open_on_phone, place, put_down, slide, tap_chart, text_of }
+import ./player {
+  draft, open_first_barony, open_on_phone, place, put_down, slide, tap_chart, text_of,
+}
+import ./ruler { nudged, scale_of }
 
 with test_tabs
 
@@ -20,6 +23,21 @@ test "a pinch makes no move, whichever finger lifts first, and the next tap does
   tab.click("Try")
   tap_chart(tab, (4.0, 4.0))
   expect text_of(tab, "#news") == "20% tax, 4 festival days: the throne stands 1 notch high."
+  expect text_of(tab, "#trials-left") == "35 trials left"
+}
+
+test "a tap with a second finger beside it costs nothing, even after an interrupted touch" {
+  tab = open_first_barony()
+  put_down(tab, 1, (4.0, 6.0))
+  tab.cancel_touch()
+
+  put_down(tab, 1, (4.0, 6.0))
+  put_down(tab, 2, nudged((4.0, 6.0), 100.0 / scale_of(tab), 0.0))
+  for finger in [2, 1] { tab.finger_up(finger: finger) }
+  expect text_of(tab, "#trials-left") == "36 trials left"
+
+  tap_chart(tab, (4.0, 6.0))
+  expect text_of(tab, "#news").starts_with("20% tax, 6 festival days")
   expect text_of(tab, "#trials-left") == "35 trials left"
 }
 

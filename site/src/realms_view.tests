@@ -99,10 +99,3 @@ test "today's court goes by the local date, and asking again carries on with it"
 
   expect text_of(tab, "#trials-left") == "50 trials left"
 }
-
-test "a double click on a realm doesn't spend a trial on the chart behind it" {
-  tab = open_first_barony()
-  tab.click("New reign")
-  tab.double_click(css(".realm", showing: "Duchy"))
-  expect text_of(tab, "#trials-left") == "44 trials left"
-}

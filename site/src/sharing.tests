@@ -8,7 +8,7 @@ import ./player {
 }
 import ./rules/counsel { Counsel }
 import ./rules/pinned { pinned_courts }
-import ./rules/samples { at }
+import ./rules/samples { at, newer_reign }
 import ./rules/saved { Saved }
 import ./rules/sketch { Sketch }
 
@@ -162,6 +162,17 @@ test "a link asks again after moves that undo each other" {
   second.click("Take it")
   expect text_of(second, "#court, #trials-left") == "Barony no. 1 | 35 trials left"
   expect question_in(second) == "This abandons your reign in Barony no. 1."
+}
+
+test "a link asks again if its tab missed a new reign while the question was open" {
+  tab = open_first_barony()
+  pick(tab, 5, 5)
+  tab.visit(link_to_duchy)
+  save_elsewhere(tab, newer_reign, is_heard: false)
+  tab.click("Take it")
+  expect tab.stored(:local, "reign") == json.encode(newer_reign)
+  tab.click("Take it")
+  expect text_of(tab, "#court") == "Duchy no. 77"
 }
 
 test "a link asks only once if the other tab did nothing, or has no work to lose" {

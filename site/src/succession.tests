@@ -5,7 +5,7 @@ import ./player {
   aim_at, ask_for_todays, draft, open_first_barony, pick, place, proclaim_anyway, save_elsewhere,
   sit_through_reading, text_of,
 }
-import ./rules/samples { at }
+import ./rules/samples { at, newer_reign }
 
 with test_tabs
 
@@ -102,8 +102,6 @@ test "a reign that was saved long ago comes back with its heights, its map and i
   expect text_of(tab, ".draft span").starts_with("10% tax, 9 festival days | Not yet")
 }
 
-const newer_reign = Saved { realm: :empire, number: 5, trials: [at(1, 1)], latest: at(1, 1) }
-
 test "a tab that missed a new reign catches up, and doesn't bring its old one back" {
   tab = open_first_barony()
   tab.click(each("Try", "Map", "Decree"))
@@ -160,17 +158,6 @@ test "the dialog of realms warns of a reign that its tab had missed, before aban
   expect text_of(tab, ".caution") == "This abandons the reign that you’re in."
   tab.click(choice)
   expect text_of(tab, "#court").starts_with("Kingdom") and tab.count(css("dialog")) == 0
-}
-
-test "a link asks again if its tab missed a new reign while the question was open" {
-  tab = open_first_barony()
-  pick(tab, 5, 5)
-  tab.visit("/?realm=duchy&court=77")
-  save_elsewhere(tab, newer_reign, is_heard: false)
-  tab.click("Take it")
-  expect tab.stored(:local, "reign") == json.encode(newer_reign)
-  tab.click("Take it")
-  expect text_of(tab, "#court") == "Duchy no. 77"
 }
 
 test "a reign that can't be saved goes on, and is saved once there's room" {

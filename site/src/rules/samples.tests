@@ -1,5 +1,6 @@
-// Helpers for the tests of the rules.
+// Dots, courts and saves that several tests use.
 import ./chart { Point, Step }
+import ./saved { Saved }
 
 pub fn at(tax: Step, festivals: Step) -> Point { Point { tax, festivals } }
 
@@ -33,3 +34,6 @@ pub const third_empire_ideals: List<Point> = [
 
 // These have heights of 0 to 4 there, and no court that needs three decrees has a higher one.
 pub const third_empire_by_height: List<Point> = [at(2, 5), at(0, 10), at(2, 8), at(8, 7), at(8, 9)]
+
+// This is what another tab might have begun, and made a trial in.
+pub const newer_reign = Saved { realm: :empire, number: 5, trials: [at(1, 1)], latest: at(1, 1) }
