@@ -95,7 +95,8 @@ var overlay: Overlay? = none
 
 task open_palace {
   succession.resume()
-  await sharing.follow_link()
+  (realm, number) = sharing.take_link_from_address() else return
+  await sharing.follow_link(realm, number)
 }
 
 view Page() {

@@ -6,7 +6,7 @@ import ./ceremony
 import ./controls
 import ./game
 import ./rules/court { decree_count, numerals }
-import ./rules/saved { Saved }
+import ./succession
 import ./wording { name_all }
 
 pub view Draft() {
@@ -51,7 +51,7 @@ pub view Draft() {
 fn proclaim_if_sure() {
   if not game.left_out.is_empty() {
     warning = "By your map, nothing here pleases {name_all(game.left_out, conjunction: "or")}. This ends your reign."
-    asked_about = Saved.of(game.play)
+    asked_about = succession.snapshot()
     is_sure = await dialog.confirm(
       "Proclaim anyway?",
       detail: warning,
@@ -59,8 +59,7 @@ fn proclaim_if_sure() {
       decline: "Think again",
     )
 
-    // Another tab may have changed the game while the question was open.
-    if not is_sure or Saved.of(game.play) != asked_about { return }
+    if not is_sure or not succession.stands_as(asked_about) { return }
   }
 
   ceremony.proclaim()

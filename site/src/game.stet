@@ -6,6 +6,7 @@ import ./rules/reign { Trial }
 import ./rules/vizier { Brief }
 import ./sound
 import ./succession
+import ./wording { name_court }
 
 const invitation = "Pick a point on the chart, and watch your throne."
 
@@ -25,7 +26,7 @@ pub live is_vizier_stumped = @stumped_by == @play.brief()
 
 pub live courtiers = @reign.realm.courtiers()
 
-pub live court_name = "{@reign.realm.title} no. {@reign.number}"
+pub live court_name = name_court(@reign.realm, @reign.number)
 
 // Those whom the draft leaves out, as far as the player's own map can tell.
 pub live left_out = @sketch.left_out(@reign.realm)

@@ -10,7 +10,7 @@ import ./rules/court { CourtNumber }
 import ./rules/play { Play }
 import ./rules/realm { Realm }
 import ./succession
-import ./wording { trials_and_audiences }
+import ./wording { name_court, trials_and_audiences }
 
 // The text says how the reign went, and nothing about where anyone was.
 pub action copy_link() {
@@ -32,25 +32,30 @@ fn boast() -> Text {
 }
 
 // The link leaves the address once it's read, or a reload would drag the player back to its court.
-pub fn follow_link() {
-  realm_name = router.query("realm") else return
+pub fn take_link_from_address() -> (Realm, CourtNumber)? {
+  realm_name = try router.query("realm")
   number_text = router.query("court") else ""
   router.replace("./")
-  (some(realm), some(number)) = (
-    Realm.from_name(realm_name),
-    CourtNumber.of(number_text.to_int() else 0),
-  ) else return toasts.show("That link doesn’t name a court.", kind: :error)
+  match (Realm.from_name(realm_name), CourtNumber.of(number_text.to_int() else 0)) {
+    (some(realm), some(number)) => (realm, number)
+    else => {
+      toasts.show("That link doesn’t name a court.", kind: :error)
+      none
+    }
+  }
+}
 
-  // An answer is about the reign as it stood at the question. If another tab has moved since, even
-  // by moves that undo each other, this starts over with the reign as it now stands.
+// If another tab touches the reign before the answer, this starts over with it as it then stands.
+pub fn follow_link(realm: Realm, number: CourtNumber) {
   loop {
     _ = succession.catch_up()
     if succession.is_sitting(realm, number) { return }
-    losing = copy game.play
-    resumed_before = copy succession.times_resumed
-    if losing.has_work_to_lose() and not await agrees_to_take(realm, number, losing) { return }
-    has_moved = game.play != losing or succession.times_resumed != resumed_before
-    if not has_moved and succession.begin_linked(realm, number) { return }
+    losing = succession.snapshot()
+    if losing.play.has_work_to_lose() and not await agrees_to_take(realm, number, losing.play) {
+      return
+    }
+
+    if succession.is_untouched_since(losing) { return succession.begin_linked(realm, number) }
   }
 }
 
@@ -58,8 +63,8 @@ fn agrees_to_take(realm: Realm, number: CourtNumber, losing: Play) -> Bool {
   claim if result { dialog.confirm returned true }
 
   await dialog.confirm(
-    "Take the throne of {realm.title} no. {number}?",
-    detail: "This abandons your reign in {losing.reign.realm.title} no. {losing.reign.number}.",
+    "Take the throne of {name_court(realm, number)}?",
+    detail: "This abandons your reign in {name_court(losing.reign.realm, losing.reign.number)}.",
     accept: "Take it",
     decline: "Keep my reign",
   )

@@ -16,13 +16,16 @@ import ./rules/verdict { judge }
 
 pub type Standing = current | overtaken
 
+// The reign as it was when the player was asked a question. Another tab may move meanwhile.
+pub type Snapshot { pub readonly play: Play, times_resumed: Int }
+
 // Every tab shows the same reign, so that none can overwrite another's moves.
 live saved = storage.slot("reign", Saved {}, on.outside_change: resume())
 
 pub live annals = storage.slot("annals", Annals {})
 
 // This goes up whenever the reign is taken afresh from the save, as it is after another tab's move.
-pub var times_resumed = 0
+var times_resumed = 0
 
 // So no move is left unsaved, and nothing puts another reign in play by some other way.
 tested claim game.play == saved_play()
@@ -44,6 +47,20 @@ pub fn catch_up() -> Standing {
   :overtaken
 }
 
+pub fn snapshot() -> Snapshot { Snapshot { play: game.play, times_resumed: @times_resumed } }
+
+// This is enough for a move, such as a proclamation. Its question was about the reign as it stands,
+// so moves that undo each other leave the answer good. The move itself then catches up.
+pub fn stands_as(earlier: Snapshot) -> Bool { game.play == earlier.play }
+
+// Throwing a reign away takes more. Even moves that undo each other show that it's being played in
+// another tab, and the player didn't agree to cut that short.
+pub fn is_untouched_since(earlier: Snapshot) -> Bool {
+  claim if result { game.play == earlier.play }
+
+  catch_up() == :current and @times_resumed == earlier.times_resumed and stands_as(earlier)
+}
+
 pub fn write_in_annals() {
   verdict = judge(game.play) else panic("the reign has just been proclaimed")
   realm = game.reign.realm
@@ -60,25 +77,25 @@ pub fn begin_todays() -> Bool {
   begin_picked(:kingdom, daily_number(today))
 }
 
-// No court that the game picks has neighbors. Only a link can begin a reign in a crowded one.
-fn begin_picked(realm: Realm, number: CourtNumber) -> Bool {
-  proved require is_roomy(deal(realm, number).circles)
-
-  begin(realm, number)
-}
-
-// This has a name of its own so that app.stet can claim when it's called.
-pub fn begin_linked(realm: Realm, number: CourtNumber) -> Bool { begin(realm, number) }
-
 // To ask for the court that's already sitting is to carry on with it. This returns false if the tab
 // had to catch up instead, since the player hasn't been warned of the reign that they'd now lose.
-fn begin(realm: Realm, number: CourtNumber) -> Bool {
+fn begin_picked(realm: Realm, number: CourtNumber) -> Bool {
+  // No court that the game picks has neighbors. Only a link can begin a reign in a crowded one.
+  proved require is_roomy(deal(realm, number).circles)
+
   standing = catch_up()
   if is_sitting(realm, number) { return true }
   if standing == :overtaken { return false }
+  begin(realm, number)
+  true
+}
+
+// This has a name of its own so that app.stet can claim when it's called.
+pub fn begin_linked(realm: Realm, number: CourtNumber) { begin(realm, number) }
+
+fn begin(realm: Realm, number: CourtNumber) {
   save_new(realm, number)
   resume()
-  true
 }
 
 pub fn is_sitting(realm: Realm, number: CourtNumber) -> Bool {

@@ -1,6 +1,10 @@
 // Phrases that several views share.
+import ./rules/court { CourtNumber }
 import ./rules/play { Play }
-import ./rules/realm { Courtier }
+import ./rules/realm { Courtier, Realm }
+
+// Such as "Duchy no. 77".
+pub fn name_court(realm: Realm, number: CourtNumber) -> Text { "{realm.title} no. {number}" }
 
 // Such as "the Jester, the Duchess and the Bishop".
 pub fn name_all(courtiers: [Courtier], conjunction: Str = "and") -> Text {
