@@ -5,7 +5,8 @@ import ../rules/chart { Point, all_points }
 import ../rules/court { numerals }
 import ../rules/realm { Courtier }
 import ../rules/reign { Trial }
-import ../rules/sketch { Sketch, circle_for, fit, is_possible }
+import ../rules/rings { is_possible }
+import ../rules/sketch { Sketch, circle_for, fit }
 import ./chart_layout { Mark, lay_out }
 import ./marks {
   crimson, draw_coin, draw_doubt, draw_shield, draw_sights, draw_slices, draw_star, draw_token,

@@ -113,22 +113,3 @@ pub fn fit(trial: Trial, circles: [Circle]) -> Fit {
   drawn = height_at(circles, trial.decree)
   if drawn < trial.height { :too_few } else if drawn > trial.height { :too_many } else { :exact }
 }
-
-// A circle can't hold a trial that nobody liked, or miss one that all `seats` courtiers did.
-pub fn is_possible(circle: Circle, trials: [Trial], seats: Int) -> Bool {
-  claim result
-    == (circle.center.is_inland()
-      and (every trial in trials {
-        if is_within(circle, trial.decree) { trial.height != 0 } else { trial.height != seats }
-      }))
-
-  circle.center.is_inland()
-    and trials.all(trial => trial.height != if circle.contains(trial.decree) { 0 } else { seats })
-}
-
-// The hint can't mislead: the place where a circle really lies is never ruled out.
-pub proof fn truth_is_possible(court: Court, trials: [Trial], seat: Int) {
-  require 0 <= seat < court.circles.size
-  require every trial in trials { is_truthful(trial, court.circles) }
-  claim is_possible(court.circles[seat], trials, court.circles.size)
-}

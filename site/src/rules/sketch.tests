@@ -30,16 +30,3 @@ test "a trial fits when it has as many circles around it as its height" {
   expect [0, 1, 2].map(height => fit(Trial { decree: at(6, 3), height }, circles))
     == [Fit.too_many, Fit.exact, Fit.too_few]
 }
-
-test "only a unanimous trial rules a place out" {
-  near = circle_for(:general, at(3, 3))
-  far = circle_for(:general, at(9, 9))
-  places = [0, 1, 2, 3].map(height => {
-    [near, far]
-      .filter(circle => is_possible(circle, [Trial { decree: at(5, 3), height }], 3))
-      .map(c => c.center.tax)
-  })
-
-  expect places == [[9], [3, 9], [3, 9], [3]]
-  expect not is_possible(circle_for(:general, at(0, 5)), [], 3)
-}

@@ -8,7 +8,7 @@ import ./court { decree_count }
 import ./realm { Courtier, Realm }
 import ./reckoning { Courts, Patience, TooLong, fits, height_in }
 import ./reign { Trial }
-import ./sketch { Sketch, circle_for, is_possible }
+import ./sketch { Sketch }
 
 // This lasts about half a second on a desktop, and under three on a device that's six times slower.
 pub const full_patience = Patience { looks: 6_000_000 }
@@ -47,16 +47,6 @@ pub spec fn Brief.could_seat(self, courtier: Courtier, ideal: Point) -> Bool {
       and @draws(court, courtier.seat())
       and court.get(courtier.seat())?.center == ideal
   }
-}
-
-// A dot without a ring is ruled out: no court that fits the trials has that courtier there.
-pub proof fn fitting_places_have_rings(brief: Brief, court: [Circle], courtier: Courtier) {
-  require brief.allows(court) and courtier.seat() < court.size
-  claim is_possible(
-    circle_for(courtier, court[courtier.seat()].center),
-    brief.trials,
-    brief.realm.seats,
-  )
 }
 
 // If those above could all be where they're drawn and this one couldn't, then they're the first.
