@@ -29,7 +29,6 @@ fn list_points() -> List<Point> {
   points
 }
 
-// So whatever holds for `all_points` holds all over the chart.
 pub proof fn is_listed(point: Point) {
   claim all_points.has(point)
 
@@ -39,6 +38,11 @@ pub proof fn is_listed(point: Point) {
   }
 
   prove all_points[point.festivals * row_size + point.tax] == point
+}
+
+// So whatever holds for `all_points` holds all over the chart.
+pub proof fn every_point_is_listed() {
+  claim every point: Point { all_points.has(point) } by { is_listed(point) }
 }
 
 // Each point has one position in the list, so none is there twice.

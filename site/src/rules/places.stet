@@ -1,6 +1,6 @@
 // A set of the dots that are off the rim, where a circle's center may be. It has a bit for each,
 // since the Vizier compares millions of these in one audience.
-import ./chart { Point, all_points, is_listed, last_step }
+import ./chart { Point, all_points, every_point_is_listed, last_step }
 
 const inland_side = last_step - 1
 const word_size = 32
@@ -90,7 +90,7 @@ pub fn Places.first(self) -> Point? {
     every point: Point { not @has(point) }
   }
 
-  prove every point: Point { all_points.has(point) } by { is_listed(point) }
+  proof every_point_is_listed()
   all_points.first_where(point => @has(point))
 }
 

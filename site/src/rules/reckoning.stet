@@ -1,6 +1,6 @@
 // Searches the courts that the trials allow. An empire has 121^6 courts, so the search keeps a set
 // of places for each seat, and rules out many at a time. Nothing here sees the secret.
-import ./chart { Circle, Point, all_points, is_listed, is_within }
+import ./chart { Circle, Point, all_points, every_point_is_listed, is_within }
 import ./places { Places }
 import ./realm { Courtier, Realm }
 import ./reign { Trial, is_truthful }
@@ -55,7 +55,7 @@ spec fn are_approving(places: Places, courtier: Courtier, decree: Point) -> Bool
 fn places_approving(courtier: Courtier, decree: Point) -> Places {
   claim are_approving(result, courtier, decree)
 
-  prove every point: Point { all_points.has(point) } by { is_listed(point) }
+  proof every_point_is_listed()
   Places.of(all_points.filter(center => Circle { center, width: courtier.width }.contains(decree)))
 }
 
@@ -79,7 +79,7 @@ spec fn is_seated(court: [Circle], places: [Places]) -> Bool {
 pub fn Courts.fitting(realm: Realm, trials: [Trial]) -> Courts {
   claim every court: List<Circle> { result.has(court) == fits(court, realm, trials) }
 
-  prove every point: Point { all_points.has(point) } by { is_listed(point) }
+  proof every_point_is_listed()
   Courts {
     places: List.filled(realm.seats, Places.of(all_points)),
     clues: trials.map(trial => Clue(trial.decree, trial.height, trial.height)),

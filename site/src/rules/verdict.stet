@@ -1,5 +1,5 @@
 // How a finished reign is judged.
-import ./chart { Circle, Point, all_points, height_at, is_listed, is_within }
+import ./chart { Circle, Point, all_points, every_point_is_listed, height_at, is_within }
 import ./court { decree_count }
 import ./play { Play }
 import ./realm { Courtier }
@@ -48,7 +48,7 @@ pub spec fn is_true_map(sketch: Sketch, truth: [Circle]) -> Bool {
 fn give_same_heights(drawn: [Circle], truth: [Circle]) -> Bool {
   claim result == (every point: Point { height_at(drawn, point) == height_at(truth, point) })
 
-  prove every point: Point { all_points.has(point) } by { is_listed(point) }
+  proof every_point_is_listed()
   all_points.all(point => height_at(drawn, point) == height_at(truth, point))
 }
 

@@ -2,7 +2,7 @@
 import json { Json }
 
 import ./chart {
-  Circle, Point, all_points, height_at, is_listed, is_listed_once, is_within, middle,
+  Circle, Point, all_points, every_point_is_listed, height_at, is_listed_once, is_within, middle,
 }
 import ./court { decree_count }
 import ./realm { Courtier, Realm }
@@ -167,7 +167,7 @@ fn nearest_ideal(
       })
   }
 
-  prove every point: Point { all_points.has(point) } by { is_listed(point) }
+  proof every_point_is_listed()
   for ideal in all_points.sorted_by(it => (distance_squared(from, it), it.tax, it.festivals)) {
     if (copy courts).with_ideal(courtier, ideal).example(edit patience) is not none { return ideal }
   }
@@ -185,7 +185,7 @@ fn find_doubts(brief: Brief, courts: Courts, edit patience: Patience) -> List<Po
   proved require every court: List<Circle> { courts.has(court) == brief.allows(court) }
   claim if succeeds { is_right_on_doubts(brief, result) }
 
-  prove every point: Point { all_points.has(point) } by { is_listed(point) }
+  proof every_point_is_listed()
   first = courts.example(edit patience) else panic("the true court fits")
   var doubts = List<Point>()
   proof is_listed_once()
