@@ -29,8 +29,9 @@ pub live truth = if @verdict is not none and @court is some(court) {
 
 pub live remedy = if @verdict is none { [] } else { remedy_for(game.play) }
 
-pub live standing = game.reign.standing(@decrees_read)
-pub live height = @standing?.height else 0
+// The decree that the throne stands on, with its height.
+pub live under_throne = game.reign.under_throne(@decrees_read)
+pub live height = @under_throne?.height else 0
 
 pub fn proclaim() {
   if game.proclaim() { read_out() }

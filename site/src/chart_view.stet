@@ -12,10 +12,10 @@ import ./rules/realm { Courtier }
 live scene = ChartScene {
   moods: game.courtiers.map(ceremony.mood_of),
   trials: game.reign.trials,
-  latest: ceremony.standing?.decree,
+  latest: ceremony.under_throne?.decree,
   sketch: controls.drawn_sketch,
   guesses: guesses(),
-  doubts: game.play.marked_dots(),
+  doubts: game.play.untried_doubts(),
   remedy: ceremony.remedy,
   placing: controls.placing,
   aim: controls.aim,

@@ -30,9 +30,9 @@ pub table Tool | title: Str {
 // `held` is the courtier whom the press would drag.
 type Press { pointer: Int, start: Point, held: Courtier? }
 
-// A press is a click until it strays from its first point and that point's marks. Then it's a drag,
-// even if it comes back. Two fingers on the chart are a pinch until all have lifted, and a pinch
-// has no press that could become a move.
+// A press is a click until it strays from its first point and that point's pieces. Then it's a
+// drag, even if it comes back. Two fingers on the chart are a pinch until all have lifted, and a
+// pinch has no press that could become a move.
 type Gesture = idle | click(Press) | drag(Press) | pinch
 
 pub var tool = Tool.trial
@@ -146,7 +146,7 @@ pub fn lift_on_chart(event: PointerEvent) {
     else => {}
   }
 
-  // The marks may have moved, and the sights have to show what the next click would mean.
+  // The pieces may have moved, and the sights have to show what the next click would mean.
   @aim = point_under(event)
 }
 

@@ -33,7 +33,7 @@ pub live left_out = @sketch.left_out(@reign.realm)
 
 pub fn restore() {
   @play = succession.saved_play()
-  @news = if @reign.latest_trial is some(trial) { report(trial) } else { invitation }
+  @news = if @reign.latest_trial is some(trial) { news_of(trial) } else { invitation }
 }
 
 pub fn announce(words: Str) {
@@ -51,14 +51,14 @@ pub fn float(decree: Point) {
   }
 
   @news = match (outcome, @reign.latest_trial) {
-    (:floated, some(trial)) => report(trial)
-    (:recalled, some(trial)) => "{report(trial)} You had tried that, so it was free."
+    (:floated, some(trial)) => news_of(trial)
+    (:recalled, some(trial)) => "{news_of(trial)} You had tried that, so it was free."
     (:out_of_trials, _) => "The court will hear no more trials. Choose your three decrees."
     else => return
   }
 }
 
-fn report(trial: Trial) -> Text {
+fn news_of(trial: Trial) -> Text {
   if trial.height == 0 {
     return "{trial.decree.describe()}: nobody approves, and your feet are wet."
   }

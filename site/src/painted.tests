@@ -1,4 +1,4 @@
-// The pointer has to agree with the paint. The first test knows nothing of where a mark is put or
+// The pointer has to agree with the paint. The first test knows nothing of where a piece is put or
 // what shape it has. It crowds four dots at random, and tells what's at a spot by its color.
 import math { tau }
 import random
@@ -18,10 +18,10 @@ with test_tabs
 
 const shield_white = "#ffffff"
 
-// The rings round a dot have the colors of its marks, and lie within this many steps of it.
+// The rings round a dot have the colors of its pieces, and lie within this many steps of it.
 const ring_reach = 0.55
 
-// Every circle that's centered on one of the four dots tints this spot, and no mark reaches it.
+// Every circle that's centered on one of the four dots tints this spot, and no piece reaches it.
 const bare_spot = (6.7, 4.3)
 
 // `dot` is what the spot should mean, and `courtier` is whose portrait shows there.

@@ -46,7 +46,7 @@ pub fn color_on_chart(tab: BrowserTab, tax: F64, festivals: F64) -> Text {
 }
 
 // The dots that have the Vizier's mark, in its middle or stepped aside, by tax and then by days.
-pub fn marked_dots(tab: BrowserTab) -> List<Point> {
+pub fn painted_doubts(tab: BrowserTab) -> List<Point> {
   wait(50ms)
   scale = scale_of(tab)
   all_points.sorted_by(dot => (dot.tax, dot.festivals)).filter(dot => {

@@ -212,27 +212,27 @@ test "whatever another tab saves, heard or not, a link takes only the reign that
   saves = other_saves()
   tab = open_saved(saves[0].0)
   for _ in 0..6 {
-    var standing = rng.below(7)
-    save_elsewhere(tab, saves[standing].0)
+    var stored = rng.below(7)
+    save_elsewhere(tab, saves[stored].0)
     tab.visit(link_to_duchy)
     tab.set_frame_rate(4)
-    while saves[standing].1 is some(name) {
-      expect tab.stored(:local, "reign") == json.encode(saves[standing].0)
+    while saves[stored].1 is some(name) {
+      expect tab.stored(:local, "reign") == json.encode(saves[stored].0)
       expect question_in(tab) == "This abandons your reign in {name}."
-      asked_about = copy standing
+      asked_about = copy stored
       var has_heard_a_move = false
       for _ in 0..rng.below(4) {
-        standing = if rng.below(3) == 0 { asked_about } else { rng.below(saves.size) }
+        stored = if rng.below(3) == 0 { asked_about } else { rng.below(saves.size) }
         is_heard = rng.below(2) == 0
-        save_elsewhere(tab, saves[standing].0, is_heard: is_heard)
-        if is_heard and standing != asked_about { has_heard_a_move = true }
+        save_elsewhere(tab, saves[stored].0, is_heard: is_heard)
+        if is_heard and stored != asked_about { has_heard_a_move = true }
       }
 
       tab.click("Take it")
-      if standing == asked_about and not has_heard_a_move { break }
+      if stored == asked_about and not has_heard_a_move { break }
     }
 
-    trials_left = if saves[standing].0.number == 77 { 43 } else { 44 }
+    trials_left = if saves[stored].0.number == 77 { 43 } else { 44 }
     expect text_of(tab, "#court, #trials-left, dialog")
       == "Duchy no. 77 | {trials_left} trials left"
   }

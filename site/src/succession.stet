@@ -14,7 +14,8 @@ import ./rules/realm { Realm }
 import ./rules/saved { Saved }
 import ./rules/verdict { judge }
 
-pub type Standing = current | overtaken
+// Whether this tab was up to date with the save.
+pub type Freshness = current | overtaken
 
 // The reign as it was when the player was asked a question. Another tab may move meanwhile.
 pub type Snapshot { pub readonly play: Play, times_resumed: Int }
@@ -38,7 +39,7 @@ fn save_new(realm: Realm, number: CourtNumber) { @saved.set(Saved { realm, numbe
 
 // A tab that was frozen may not have heard of another's moves, and would save its old reign over
 // them. So each move begins with this, and is dropped if it was made on a reign that's gone.
-pub fn catch_up() -> Standing {
+pub fn catch_up() -> Freshness {
   heard = copy @saved.value
   @saved.read_again()
   if @saved.value == heard { return :current }
@@ -83,9 +84,9 @@ fn begin_picked(realm: Realm, number: CourtNumber) -> Bool {
   // No court that the game picks has neighbors. Only a link can begin a reign in a crowded one.
   proved require is_roomy(deal(realm, number).circles)
 
-  standing = catch_up()
+  freshness = catch_up()
   if is_sitting(realm, number) { return true }
-  if standing == :overtaken { return false }
+  if freshness == :overtaken { return false }
   begin(realm, number)
   true
 }

@@ -4,7 +4,7 @@ import ./player {
   aim_at, begin_new, choose, draft, map_first_barony, open_first_barony, open_saved, pick, place,
   press_along, proclaim_anyway, save_elsewhere, saved_in, text_of,
 }
-import ./ruler { color_on_chart, marked_dots }
+import ./ruler { color_on_chart, painted_doubts }
 import ./rules/samples { at, grid_of, seventeen_doubts, thirty_six_trials, twenty_trials }
 import ./rules/saved { Saved }
 
@@ -47,9 +47,9 @@ test "each dot in doubt is marked until it's tried, through a reload, in every t
   set_time_limit(120s)
   (tab, phone) = (open_saved(Saved { trials: twenty_trials }), open_tab("/"))
   phone.resize(340, 700, pixel_ratio: 2.0)
-  expect marked_dots(tab).is_empty()
+  expect painted_doubts(tab).is_empty()
   tab.click(ask)
-  for shown in [tab, phone] { expect marked_dots(shown) == seventeen_doubts }
+  for shown in [tab, phone] { expect painted_doubts(shown) == seventeen_doubts }
   aim_at(tab, 7, 7)
   expect text_of(tab, "#readout") == "35% tax, 7 festival days. Marked as in doubt."
   aim_at(tab, 7, 6)
@@ -59,7 +59,7 @@ test "each dot in doubt is marked until it's tried, through a reload, in every t
   expect text_of(tab, "#readout") == "35% tax, 7 festival days. Height 2."
   tab.reload()
   for shown in [tab, phone] {
-    expect marked_dots(shown) == seventeen_doubts.filter(dot => dot != at(7, 7))
+    expect painted_doubts(shown) == seventeen_doubts.filter(dot => dot != at(7, 7))
   }
 }
 
@@ -69,7 +69,7 @@ test "a mark shows on a portrait or a shield, and a press on it means what it di
   place(tab, "Jester", 7, 7)
   place(tab, "Duchess", 8, 9)
   draft(tab, [(8, 9), (11, 6)])
-  expect marked_dots(tab) == seventeen_doubts
+  expect painted_doubts(tab) == seventeen_doubts
 
   press_along(tab, [(11.3, 5.7)])
   expect text_of(tab, "#news") == "You strike out the decree of 55% tax, 6 festival days."
@@ -110,7 +110,7 @@ test "he lets those above stand, and says that his answer depends on them" {
   expect report_in(tab)
     == "The Duchess could be at 15% tax, 6 days, but not where you drew, if the Jester stays put."
       + " | 53 dots are in doubt."
-  expect marked_dots(tab).size == 53
+  expect painted_doubts(tab).size == 53
 }
 
 test "he says whom three decrees may leave out, or that they're safe" {
@@ -157,12 +157,12 @@ test "he reckons an empire, and leaves at the proclamation" {
   tab = open_saved(Saved { realm: :empire, number: 4242, trials: thirty_six_trials })
   tab.click(ask)
   expect report_in(tab) == "The Jester could be at 30% tax, 9 days. | 66 dots are in doubt."
-  expect marked_dots(tab).size == 66
+  expect painted_doubts(tab).size == 66
   draft(tab, [(0, 0), (6, 6), (12, 3)])
   proclaim_anyway(tab)
   (proclaimed, news) = (saved_in(tab), text_of(tab, "#news"))
   tab.press("v")
-  expect report_in(tab) == "" and not tab.is_visible(ask) and marked_dots(tab).is_empty()
+  expect report_in(tab) == "" and not tab.is_visible(ask) and painted_doubts(tab).is_empty()
   expect saved_in(tab) == proclaimed and text_of(tab, "#news") == news
 }
 

@@ -1,5 +1,5 @@
-// Where the portraits and shields stand on the chart. The drawing and the pointer both go by this,
-// so that a mark is picked where it's seen.
+// Where the pieces, which are the portraits and shields, stand on the chart. The drawing and the
+// pointer both go by this, so that a piece is picked where it's seen.
 import ../rules/chart { Point }
 import ../rules/realm { Courtier }
 import ../rules/reign { Trial }
@@ -10,28 +10,28 @@ import ./parchment { Spot, x_of, y_of }
 // A shield has its decree's position in the draft.
 pub type Emblem = token(Courtier) | shield(position: Int)
 
-// A mark that would hide something else on its point shrinks and steps aside. Part of it is then
+// A piece that would hide something else on its point shrinks and steps aside. Part of it is then
 // nearer to other points than to its own.
-pub data Mark { emblem: Emblem, point: Point, is_aside: Bool }
+pub data Piece { emblem: Emblem, point: Point, is_aside: Bool }
 
-// A token steps aside for a trial, and a shield for a trial or a token. The last mark is on top.
-pub fn lay_out(sketch: Sketch, trials: [Trial]) -> List<Mark> {
+// A token steps aside for a trial, and a shield for a trial or a token. The last piece is on top.
+pub fn lay_out(sketch: Sketch, trials: [Trial]) -> List<Piece> {
   tried = trials.map(trial => trial.decree)
-  var marks = List<Mark>()
+  var pieces = List<Piece>()
   for courtier, point in sketch.ideals {
-    marks.push(Mark { emblem: :token(courtier), point, is_aside: tried.has(point) })
+    pieces.push(Piece { emblem: :token(courtier), point, is_aside: tried.has(point) })
   }
 
   for position, point in sketch.draft {
     is_aside = tried.has(point) or sketch.token_at(point) is not none
-    marks.push(Mark { emblem: :shield(position), point, is_aside })
+    pieces.push(Piece { emblem: :shield(position), point, is_aside })
   }
 
-  marks
+  pieces
 }
 
-// Where the mark's origin is drawn, and at what scale.
-pub fn Mark.placement(self) -> (Spot, F64) {
+// Where the piece's origin is drawn, and at what scale.
+pub fn Piece.placement(self) -> (Spot, F64) {
   (x, y) = (x_of(@point), y_of(@point))
   if not @is_aside { return (Spot { x, y }, 1.0) }
   match @emblem {
@@ -40,7 +40,7 @@ pub fn Mark.placement(self) -> (Spot, F64) {
   }
 }
 
-fn Mark.covers(self, spot: Spot) -> Bool {
+fn Piece.covers(self, spot: Spot) -> Bool {
   (origin, scale) = @placement()
   (x, y) = ((spot.x - origin.x) / scale, (spot.y - origin.y) / scale)
   match @emblem {
@@ -49,7 +49,7 @@ fn Mark.covers(self, spot: Spot) -> Bool {
   }
 }
 
-// A spot means the point of the top mark that's drawn there, or else the nearest one.
-pub fn point_meant(marks: [Mark], spot: Spot) -> Point? {
-  marks.last_where(mark => mark.covers(spot))?.point else spot.nearest_point()
+// A spot means the point of the top piece that's drawn there, or else the nearest one.
+pub fn point_meant(pieces: [Piece], spot: Spot) -> Point? {
+  pieces.last_where(piece => piece.covers(spot))?.point else spot.nearest_point()
 }

@@ -5,17 +5,17 @@ fn beside(point: Point, right: F64, down: F64) -> Spot {
   Spot { x: x_of(point) + right, y: y_of(point) + down }
 }
 
-// This tries every mark that can be drawn, since neither a face nor a numeral changes the shape.
-test "no mark takes the center of another point" {
+// This tries every piece that can be drawn, since neither a face nor a numeral changes the shape.
+test "no piece takes the center of another point" {
   (emblem, is_aside) = (each(Emblem.token(:jester), Emblem.shield(0)), each(false, true))
   for owner in all_points {
-    marks = [Mark { emblem, point: owner, is_aside }]
-    expect all_points.all(point => point_meant(marks, beside(point, 0.0, 0.0)) == point)
+    pieces = [Piece { emblem, point: owner, is_aside }]
+    expect all_points.all(point => point_meant(pieces, beside(point, 0.0, 0.0)) == point)
   }
 }
 
-test "a mark means its point up to its edge, and no farther" {
-  // Each pair of offsets from the point is just inside the mark's edge, and just outside it.
+test "a piece means its point up to its edge, and no farther" {
+  // Each pair of offsets from the point is just inside the piece's edge, and just outside it.
   (emblem, is_aside, inside, outside, neighbor) = each(
     (Emblem.token(:jester), false, (25.9, 0.0), (26.1, 0.0), at(6, 5)),
     (Emblem.token(:jester), true, (-33.5, -18.0), (-33.7, -18.0), at(4, 5)),
@@ -26,12 +26,12 @@ test "a mark means its point up to its edge, and no farther" {
     (Emblem.shield(0), true, (30.9, -7.9), (31.1, -7.7), at(6, 5)),
   )
 
-  marks = [Mark { emblem, point: at(5, 5), is_aside }]
-  expect point_meant(marks, beside(at(5, 5), inside.0, inside.1)) == at(5, 5)
-  expect point_meant(marks, beside(at(5, 5), outside.0, outside.1)) == neighbor
+  pieces = [Piece { emblem, point: at(5, 5), is_aside }]
+  expect point_meant(pieces, beside(at(5, 5), inside.0, inside.1)) == at(5, 5)
+  expect point_meant(pieces, beside(at(5, 5), outside.0, outside.1)) == neighbor
 }
 
-test "where marks overlap, the one on top counts" {
+test "where pieces overlap, the one on top counts" {
   trials = [Trial { decree: at(6, 5), height: 1 }]
   shared = beside(at(5, 5), 20.0, -15.0)
   var sketch = Sketch {}

@@ -5,14 +5,14 @@ import ../rules/chart { Point, all_points }
 import ../rules/court { numerals }
 import ../rules/realm { Courtier }
 import ../rules/reign { Trial }
-import ../rules/rings { is_possible }
+import ../rules/rings { has_ring }
 import ../rules/sketch { Sketch, circle_for, fit }
-import ./chart_layout { Mark, lay_out }
+import ./chart_layout { Piece, lay_out }
 import ./marks {
   crimson, draw_coin, draw_doubt, draw_shield, draw_sights, draw_slices, draw_star, draw_token,
 }
-import ./parchment { clip_to_field, draw_parchment, ink, side, step, x_of, y_of }
-import ./pen { Frame, Pen, begin_picture, disc, placed, ring, write_number }
+import ./parchment { clip_to_field, draw_parchment, side, step, x_of, y_of }
+import ./pen { Frame, Pen, begin_picture, disc, ink, placed, ring, write_number }
 import ./portraits { Mood, color_of }
 
 pub data ChartScene {
@@ -41,7 +41,7 @@ pub fn draw_chart(pen: Pen, frame: Frame, scene: ChartScene) {
     at_point(pen, trial.decree, () => draw_trial(pen, scene, trial))
   }
 
-  for mark in lay_out(scene.sketch, scene.trials) { draw_mark(pen, scene, mark) }
+  for piece in lay_out(scene.sketch, scene.trials) { draw_piece(pen, scene, piece) }
   for point in scene.doubts { at_point(pen, point, () => mark_doubt(pen, scene, point)) }
 
   for decree in scene.remedy { at_point(pen, decree, () => draw_remedy(pen, scene, decree)) }
@@ -74,7 +74,7 @@ fn draw_dot(pen: Pen, scene: ChartScene, point: Point) {
   is_in_doubt = scene.doubts.has(point)
   draw_slices(pen, scene.sketch.courtiers_at(point), if is_in_doubt { 18.5 } else { 5.5 })
   courtier = scene.placing else return
-  if is_possible(circle_for(courtier, point), scene.trials, scene.moods.size) {
+  if has_ring(circle_for(courtier, point), scene.trials, scene.moods.size) {
     ring(
       pen,
       0.0,
@@ -115,18 +115,18 @@ fn draw_remedy(pen: Pen, scene: ChartScene, decree: Point) {
   draw_coin(pen, trial.height, fit(trial, scene.sketch.circles()))
 }
 
-// A mark that has stepped aside leaves a ring round its point.
-fn draw_mark(pen: Pen, scene: ChartScene, mark: Mark) {
-  (x, y) = (x_of(mark.point), y_of(mark.point))
-  (origin, scale) = mark.placement()
-  match mark.emblem {
+// A piece that has stepped aside leaves a ring round its point.
+fn draw_piece(pen: Pen, scene: ChartScene, piece: Piece) {
+  (x, y) = (x_of(piece.point), y_of(piece.point))
+  (origin, scale) = piece.placement()
+  match piece.emblem {
     :token(courtier) => {
       mood = scene.moods[courtier.seat()]
-      if mark.is_aside { ring(pen, x, y, 23.0, color_of(courtier), 6.0) }
+      if piece.is_aside { ring(pen, x, y, 23.0, color_of(courtier), 6.0) }
       placed(pen, origin.x, origin.y, scale: scale, () => draw_token(pen, courtier, mood))
     }
     :shield(position) => {
-      if mark.is_aside { ring(pen, x, y, 23.0, crimson, 4.0) }
+      if piece.is_aside { ring(pen, x, y, 23.0, crimson, 4.0) }
       placed(pen, origin.x, origin.y, scale: scale, () => draw_shield(pen, numerals[position]))
     }
   }

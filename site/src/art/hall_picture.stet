@@ -5,12 +5,12 @@ import math { pi, tau }
 import ../rules/realm { Courtier }
 import ./hall_layout { Layout }
 import ./hall_motion { Motion }
-import ./pen { Frame, Pen, begin_picture, box, disc, placed, ring, shape, stroke, write_number }
+import ./pen {
+  Frame, Pen, begin_picture, box, disc, ink, placed, ring, shape, stroke, write_number,
+}
 import ./portraits { Mood, color_of, draw_portrait }
 import ./scenery { draw_walls, draw_water }
-import ./throne {
-  Temper, dark_gold, draw_crown, draw_monarch, draw_pillar, draw_throne, gold, outline,
-}
+import ./throne { Temper, dark_gold, draw_crown, draw_monarch, draw_pillar, draw_throne, gold }
 
 const gauge_x = -70.0
 
@@ -104,5 +104,5 @@ fn draw_gauge(pen: Pen, layout: Layout, height: Int) {
   y = layout.gauge_y(F64(height))
   disc(pen, gauge_x - 3.0, y, 22.0, "#f6c44530")
   disc(pen, gauge_x - 3.0, y, 16.0, gold)
-  write_number(pen, height, gauge_x - 3.0, y, 23.0, outline)
+  write_number(pen, height, gauge_x - 3.0, y, 23.0, ink)
 }

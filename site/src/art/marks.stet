@@ -5,8 +5,8 @@ import math { pi, tau }
 import ../rules/realm { Courtier }
 import ../rules/sketch { Fit }
 import ./outline { Outline, is_on_polygon }
-import ./parchment { Spot, ink, paper }
-import ./pen { Pen, disc, placed, ring, shape, stroke, write, write_number }
+import ./parchment { Spot, paper }
+import ./pen { Pen, disc, ink, placed, ring, shape, stroke, write, write_number }
 import ./portraits { Mood, color_of, draw_portrait, vizier_color }
 
 pub const crimson = "#9c2230"

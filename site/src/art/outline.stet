@@ -1,8 +1,8 @@
 // A closed shape that's written once, and is then both painted and pointed at.
 import ./parchment { Spot }
 
-// This many straight pieces keep a mark's curve true to a few hundredths of a unit.
-const pieces_per_curve = 16
+// This many straight segments keep a shield's curve true to a few hundredths of a unit.
+const segments_per_curve = 16
 
 // A curve leaves toward its control, and arrives from it.
 pub type Side = line(to: Spot) | curve(control: Spot, to: Spot)
@@ -30,8 +30,8 @@ pub fn Outline.corners(self) -> List<Spot> {
     from = copy corners[corners.size - 1]
     match side {
       :line(to) => corners.push(to)
-      :curve(control, to) => for piece in 1..=pieces_per_curve {
-        along = F64(piece) / F64(pieces_per_curve)
+      :curve(control, to) => for segment in 1..=segments_per_curve {
+        along = F64(segment) / F64(segments_per_curve)
         corners.push(between(between(from, control, along), between(control, to, along), along))
       }
     }

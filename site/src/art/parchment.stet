@@ -19,7 +19,6 @@ const left_motto_x = 162.0
 const right_motto_x = 646.0
 
 pub const paper = "#f4e9cf"
-pub const ink = "#33261c"
 const faded_ink = "#6f5a41"
 const motto_ink = "#85704e"
 

@@ -4,6 +4,8 @@ import math { tau }
 
 pub type Pen = CanvasRenderingContext2D
 
+pub const ink = "#33261c"
+
 const serif = `"Iowan Old Style", "Palatino Linotype", Palatino, Georgia, "Liberation Serif", serif`
 
 // The size of a canvas on the page, and how many of the screen's pixels go to one of the page's.

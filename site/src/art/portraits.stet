@@ -2,8 +2,8 @@
 import browser
 
 import ../rules/realm { Courtier }
-import ./pen { Pen, disc, ring, shape, stroke }
-import ./throne { gold, outline }
+import ./pen { Pen, disc, ink, ring, shape, stroke }
+import ./throne { gold }
 
 // A courtier keeps a mask on for as long as their opinion is secret.
 pub type Mood = masked | waiting | pleased | angry
@@ -53,7 +53,7 @@ pub fn draw_vizier(pen: Pen) {
   stroke(pen, "M-18 -14 Q-2 -16 11 -28 M18 -14 Q2 -16 -11 -28", "#d3c4a0", 1.5)
   shape(pen, "M0 -20 Q-6 -32 5 -39 Q7 -28 0 -20 z", vizier_color)
   disc(pen, 0.0, -18.0, 4.0, gold)
-  stroke(pen, "M-5.5 -1 v1 M5.5 -1 v1 M-9 -4.5 h6", outline, 2.0)
+  stroke(pen, "M-5.5 -1 v1 M5.5 -1 v1 M-9 -4.5 h6", ink, 2.0)
   ring(pen, 5.5, -0.5, 4.5, gold, 1.5)
 }
 
@@ -101,16 +101,16 @@ fn draw_expression(pen: Pen, mood: Mood) {
     :masked => {
       shape(pen, "M-16 -6 Q0 -3 16 -6 Q15 6 5 4 L0 2 L-5 4 Q-15 6 -16 -6 z", "#1c1730")
       for side in [-1.0, 1.0] { disc(pen, side * 6.0, -0.5, 2.0, "#fff8ea") }
-      stroke(pen, "M-3 9 H3", outline, 1.5)
+      stroke(pen, "M-3 9 H3", ink, 1.5)
     }
-    :waiting => stroke(pen, "M-5 -1 v1.5 M5 -1 v1.5 M-3 8 H3", outline, 2.2)
+    :waiting => stroke(pen, "M-5 -1 v1.5 M5 -1 v1.5 M-3 8 H3", ink, 2.2)
     :pleased => {
-      stroke(pen, "M-8 0 q3 -4 6 0 M2 0 q3 -4 6 0", outline, 1.8)
+      stroke(pen, "M-8 0 q3 -4 6 0 M2 0 q3 -4 6 0", ink, 1.8)
       shape(pen, "M-6 4 h12 a6 6.5 0 0 1 -12 0 z", "#7c1c33")
     }
     :angry => {
       disc(pen, 0.0, 2.0, 12.0, "#e0303050")
-      stroke(pen, "M-9 -5 l7 3 M9 -5 l-7 3 M-5 1 v1 M5 1 v1 M-5 10 Q0 4 5 10", outline, 2.0)
+      stroke(pen, "M-9 -5 l7 3 M9 -5 l-7 3 M-5 1 v1 M5 1 v1 M-5 10 Q0 4 5 10", ink, 2.0)
     }
   }
 }

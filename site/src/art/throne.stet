@@ -1,12 +1,11 @@
 // The throne, its pillar and its occupant. The origin is the middle of the footplate.
 import browser
 
-import ./pen { Pen, box, disc, placed, shape, stroke }
+import ./pen { Pen, box, disc, ink, placed, shape, stroke }
 
 pub const gold = "#f6c445"
 pub const dark_gold = "#b9831c"
 pub const skin = "#f3c9a2"
-pub const outline = "#33261c"
 
 pub type Temper = glum | calm | delighted
 
@@ -47,7 +46,7 @@ pub fn draw_monarch(pen: Pen, temper: Temper, swing: F64) {
   }
 
   stroke(pen, "M-17 -74 Q0 -62 17 -74", "#fff8ea", 10.0)
-  stroke(pen, "M-12 -72 v2 M12 -72 v2 M0 -56 v2 M0 -44 v2 M0 -32 v2", outline, 2.0)
+  stroke(pen, "M-12 -72 v2 M12 -72 v2 M0 -56 v2 M0 -44 v2 M0 -32 v2", ink, 2.0)
   placed(pen, 0.0, -90.0, () => draw_royal_face(pen, temper))
 }
 
@@ -56,12 +55,12 @@ fn draw_royal_face(pen: Pen, temper: Temper) {
   disc(pen, 0.0, 0.0, 16.0, skin)
   for side in [-1.0, 1.0] {
     disc(pen, side * 10.0, 5.0, 3.2, "#ee9f8c")
-    disc(pen, side * 6.0, -1.5, 1.8, outline)
+    disc(pen, side * 6.0, -1.5, 1.8, ink)
   }
 
   match temper {
-    :glum => stroke(pen, "M-5 10 Q0 5 5 10 M-10 -5 l6 -2.5 M10 -5 l-6 -2.5", outline, 1.6)
-    :calm => stroke(pen, "M-5 7 Q0 11 5 7", outline, 1.6)
+    :glum => stroke(pen, "M-5 10 Q0 5 5 10 M-10 -5 l6 -2.5 M10 -5 l-6 -2.5", ink, 1.6)
+    :calm => stroke(pen, "M-5 7 Q0 11 5 7", ink, 1.6)
     :delighted => shape(pen, "M-6.5 5 h13 a6.5 7 0 0 1 -13 0 z", "#7c1c33")
   }
 }

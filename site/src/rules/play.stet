@@ -142,7 +142,7 @@ pub proof fn advice_ignores_the_court(one: Play, other: Play) {
 }
 
 // A dot that the Vizier had in doubt keeps its mark until it's tried.
-pub fn Play.marked_dots(self) -> List<Point> {
+pub fn Play.untried_doubts(self) -> List<Point> {
   claim every point: Point {
     result.has(point)
       == (@counsel.latest is some(audience)

@@ -31,9 +31,9 @@ test "the Vizier gives audiences from the first trial until the proclamation" {
   var play = Play(Reign(:barony, 1), Sketch { draft: [at(0, 0), at(1, 0), at(2, 0)] })
   expect play.consult() == :refused
   _ = play.float(at(5, 5))
-  expect play.consult() == :reported and not play.marked_dots().is_empty()
+  expect play.consult() == :reported and not play.untried_doubts().is_empty()
   expect play.proclaim() and play.consult() == :refused
-  expect play.counsel == Counsel { audiences: 1 } and play.marked_dots().is_empty()
+  expect play.counsel == Counsel { audiences: 1 } and play.untried_doubts().is_empty()
 }
 
 test "an audience is paid for once, and again after any change that he could see" {
@@ -66,8 +66,8 @@ test "a change that's taken back, or a trial that's recalled, leaves the report 
 test "a dot loses its mark once it's tried, and the others stay" {
   var play = after_twenty_trials()
   _ = play.consult()
-  marked = play.marked_dots()
+  marked = play.untried_doubts()
   _ = play.float(at(7, 7))
-  expect marked.size == 17 and play.marked_dots() == marked.filter(dot => dot != at(7, 7))
-  expect play.marked_dots().size == 16
+  expect marked.size == 17 and play.untried_doubts() == marked.filter(dot => dot != at(7, 7))
+  expect play.untried_doubts().size == 16
 }

@@ -95,7 +95,7 @@ pub fn Reign.proclaim(edit self, decrees: [Point]) -> ignorable Bool {
 
 // The decree that the throne stands on, with its height. That's the latest trial until the reign is
 // over, and then the final decree that's being read out.
-pub fn Reign.standing(self, decrees_read: DecreesRead) -> Trial? {
+pub fn Reign.under_throne(self, decrees_read: DecreesRead) -> Trial? {
   claim if result is some(trial) { is_truthful(trial, @court.circles) }
   claim if @is_over() {
     result?.decree == @proclaimed[decrees_read - 1]

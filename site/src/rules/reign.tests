@@ -37,7 +37,7 @@ test "the court stays secret until three decrees are proclaimed, and that happen
   expect reign.proclaim([at(4, 6), at(7, 10), at(0, 0)])
   expect reign.revealed_court() is not none and not reign.is_won()
   expect reign.pleased_by([at(4, 6), at(11, 10)]) == [Courtier.jester, Courtier.bishop]
-  expect reign.standing(2) == Trial { decree: at(7, 10), height: 1 }
+  expect reign.under_throne(2) == Trial { decree: at(7, 10), height: 1 }
   expect not reign.proclaim([at(4, 6), at(7, 10), at(11, 10)])
   expect reign.float(at(1, 1)) == :too_late
 }

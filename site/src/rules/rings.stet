@@ -6,8 +6,9 @@ import ./reckoning { fits }
 import ./reign { Trial, is_truthful }
 import ./sketch { circle_for }
 
-// A circle can't hold a trial that nobody liked, or miss one that all `seats` courtiers did.
-pub fn is_possible(circle: Circle, trials: [Trial], seats: Int) -> Bool {
+// A circle can't hold a trial that nobody liked, or miss one that all `seats` courtiers did. No
+// other trial is looked at, so a place that has a ring may still be impossible.
+pub fn has_ring(circle: Circle, trials: [Trial], seats: Int) -> Bool {
   claim result
     == (circle.center.is_inland()
       and (every trial in trials {
@@ -26,12 +27,12 @@ pub proof fn fitting_places_have_rings(
   courtier: Courtier,
 ) {
   require fits(court, realm, trials) and courtier.seat() < court.size
-  claim is_possible(circle_for(courtier, court[courtier.seat()].center), trials, realm.seats)
+  claim has_ring(circle_for(courtier, court[courtier.seat()].center), trials, realm.seats)
 }
 
 // The place where a circle really lies has a ring too, without our supposing that its court fits.
-pub proof fn truth_is_possible(court: Court, trials: [Trial], seat: Int) {
+pub proof fn true_places_have_rings(court: Court, trials: [Trial], seat: Int) {
   require 0 <= seat < court.circles.size
   require every trial in trials { is_truthful(trial, court.circles) }
-  claim is_possible(court.circles[seat], trials, court.circles.size)
+  claim has_ring(court.circles[seat], trials, court.circles.size)
 }

@@ -90,7 +90,7 @@ test "if his patience runs out at any point, he says nothing rather than somethi
   expect answers.all(answer => answer is none or answer == answers[59])
 }
 
-// The model lists every fitting court, and follows the ticket's words. It measures with floats.
+// The model lists every fitting court, and follows README.md's words. It measures with floats.
 fn distance(from: Point, to: Point) -> F64 {
   F64((from.tax - to.tax).pow(2) + (from.festivals - to.festivals).pow(2)).sqrt()
 }
