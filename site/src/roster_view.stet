@@ -2,8 +2,7 @@
 import browser
 import icons { Icon }
 
-import ./art/pen { Frame, begin_picture, placed }
-import ./art/portraits { Mood, color_of, draw_portrait }
+import ./art/portraits { Mood, color_of, paint_courtier }
 import ./ceremony
 import ./controls
 import ./game
@@ -64,12 +63,6 @@ view Portrait(courtier: Courtier, mood: Mood) {
   <canvas
     key={mood.name}
     aria-hidden="true"
-    on.mount={paint_portrait(element, courtier, mood)}
+    on.mount={paint_courtier(element, courtier, mood)}
   ></canvas>
-}
-
-fn paint_portrait(canvas: HTMLCanvasElement, courtier: Courtier, mood: Mood) {
-  pen = canvas.get_context("2d") else return
-  begin_picture(pen, Frame { width: 72.0, height: 72.0, pixel_ratio: 2.0 }, 1.0)
-  placed(pen, 36.0, 44.0, () => draw_portrait(pen, courtier, mood))
 }

@@ -1,8 +1,7 @@
 // The Vizier's corner of the desk, with his price and his latest report.
 import browser
 
-import ./art/pen { Frame, begin_picture, placed }
-import ./art/portraits { draw_vizier, vizier_color }
+import ./art/portraits { paint_vizier, vizier_color }
 import ./controls
 import ./game
 import ./rules/counsel { Audience }
@@ -14,7 +13,7 @@ pub view Vizier() {
 
   <section class="vizier" style.--mark={vizier_color} aria-label="The Vizier">
     <div class="summons">
-      <canvas aria-hidden="true" on.mount={paint_face(element)}></canvas>
+      <canvas aria-hidden="true" on.mount={paint_vizier(element)}></canvas>
       <button
         aria-describedby="price"
         aria-keyshortcuts="v"
@@ -77,10 +76,4 @@ fn on_the_doubt(count: Int) -> Text {
 fn on_the_decrees(at_risk: [Courtier]) -> Text {
   if at_risk.is_empty() { return "Your decrees are safe." }
   "Your decrees may leave out {name_all(at_risk, conjunction: "or")}."
-}
-
-fn paint_face(canvas: HTMLCanvasElement) {
-  pen = canvas.get_context("2d") else return
-  begin_picture(pen, Frame { width: 72.0, height: 72.0, pixel_ratio: 2.0 }, 1.0)
-  placed(pen, 36.0, 40.0, () => draw_vizier(pen))
 }

@@ -15,6 +15,15 @@ import ./parchment { clip_to_field, draw_parchment, side, step, x_of, y_of }
 import ./pen { Frame, Pen, begin_picture, disc, ink, placed, ring, write_number }
 import ./portraits { Mood, color_of }
 
+// A dot's slices are small, unless they have to show past the sides of the Vizier's mark.
+const slice_radius = 5.5
+const wide_slice_radius = 18.5
+
+// Its ring goes round the slices, or else round a coin or the Vizier's mark, which would hide it.
+// Even the wide one is less than half a step.
+const ring_radius = 12.0
+const wide_ring_radius = 24.0
+
 pub data ChartScene {
   moods: List<Mood>,  // There's one for each seat at court.
   trials: List<Trial>,
@@ -72,17 +81,12 @@ fn radius_of(courtier: Courtier) -> F64 { F64(courtier.width) * step / 2.0 }
 fn draw_dot(pen: Pen, scene: ChartScene, point: Point) {
   disc(pen, 0.0, 0.0, 2.5, "#a8936a")
   is_in_doubt = scene.doubts.has(point)
-  draw_slices(pen, scene.sketch.courtiers_at(point), if is_in_doubt { 18.5 } else { 5.5 })
+  slices = scene.sketch.courtiers_at(point)
+  draw_slices(pen, slices, if is_in_doubt { wide_slice_radius } else { slice_radius })
   courtier = scene.placing else return
   if has_ring(circle_for(courtier, point), scene.trials, scene.moods.size) {
-    ring(
-      pen,
-      0.0,
-      0.0,
-      if is_in_doubt or scene.has_trial_at(point) { 24.0 } else { 12.0 },
-      color_of(courtier),
-      2.5,
-    )
+    radius = if is_in_doubt or scene.has_trial_at(point) { wide_ring_radius } else { ring_radius }
+    ring(pen, 0.0, 0.0, radius, color_of(courtier), 2.5)
   }
 }
 

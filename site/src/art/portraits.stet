@@ -2,7 +2,7 @@
 import browser
 
 import ../rules/realm { Courtier }
-import ./pen { Pen, disc, ink, ring, shape, stroke }
+import ./pen { Frame, Pen, begin_picture, disc, ink, placed, ring, shape, stroke }
 import ./throne { gold }
 
 // A courtier keeps a mask on for as long as their opinion is secret.
@@ -26,6 +26,21 @@ table skin_of(courtier: Courtier) -> Str {
   :general                => "#96613d"
 }
 
+pub fn paint_courtier(canvas: HTMLCanvasElement, courtier: Courtier, mood: Mood) {
+  paint_miniature(canvas, 44.0, pen => draw_portrait(pen, courtier, mood))
+}
+
+pub fn paint_vizier(canvas: HTMLCanvasElement) {
+  paint_miniature(canvas, 40.0, pen => draw_vizier(pen))
+}
+
+// Fills a small canvas on the desk. The face is `headroom` below its top, to leave room for a hat.
+fn paint_miniature(canvas: HTMLCanvasElement, headroom: F64, draw: fn(Pen)) {
+  pen = canvas.get_context("2d") else return
+  begin_picture(pen, Frame { width: 72.0, height: 72.0, pixel_ratio: 2.0 }, 1.0)
+  placed(pen, 36.0, headroom, () => draw(pen))
+}
+
 pub fn draw_portrait(pen: Pen, courtier: Courtier, mood: Mood) {
   color = color_of(courtier)
   shape(pen, "M-22 38 Q-24 14 -8 12 H8 Q24 14 22 38 z", color)
@@ -44,7 +59,7 @@ pub fn draw_portrait(pen: Pen, courtier: Courtier, mood: Mood) {
 }
 
 // He has no opinion to hide, and so no mask.
-pub fn draw_vizier(pen: Pen) {
+fn draw_vizier(pen: Pen) {
   shape(pen, "M-24 38 Q-26 14 -8 12 H8 Q26 14 24 38 z", vizier_color)
   disc(pen, 0.0, 0.0, 14.0, "#cf9668")
   shape(pen, "M-13 3 Q0 10 13 3 Q11 19 0 29 Q-11 19 -13 3 z", "#4a4458")
