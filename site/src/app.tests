@@ -1,6 +1,6 @@
 import test_tabs { css }
 
-import ./player { open_first_barony, sit_through_reading, text_of }
+import ./player { draft, open_first_barony, pick, place, sit_through_reading, text_of }
 
 with test_tabs
 
@@ -10,6 +10,36 @@ test "the first screen says what to do" {
   expect text_of(tab, "#trials-left") == "36 trials left"
   expect text_of(tab, ".roster b") == "Jester | Duchess | Bishop"
   expect text_of(tab, ".roster .radius") == "radius 4 | radius 3½ | radius 3"
+}
+
+test "the short reign in README.md goes as it's shown" {
+  set_time_limit(120s)
+  tab = open_first_barony()
+  for (tax, festivals, news) in [
+    (10, 2, "50% tax, 2 festival days: nobody approves, and your feet are wet."),
+    (4, 10, "20% tax, 10 festival days: the throne stands 2 notches high."),
+    (12, 8, "60% tax, 8 festival days: the throne stands 1 notch high."),
+  ] {
+    pick(tab, tax, festivals)
+    expect text_of(tab, "#news") == news
+  }
+
+  place(tab, "Jester", 3, 8)
+  place(tab, "Duchess", 5, 10)
+  place(tab, "Bishop", 11, 8)
+  expect text_of(tab, ".evidence li").starts_with("3 explained by your map |")
+
+  draft(tab, [(4, 10), (12, 8), (0, 0)])
+  expect text_of(tab, "#forecast") == "If your map is right, everyone is pleased."
+  tab.click("Ask the Vizier")
+  expect text_of(tab, ".report p")
+    == "Your map fits the trials. | 129 dots are in doubt. | Your decrees are safe."
+
+  tab.click("Proclaim all three")
+  sit_through_reading(tab)
+  expect text_of(tab, "#verdict, #crowns") == "Your Majesty the Bold | 2 of 3 crowns"
+  expect text_of(tab, ".verdict li")
+    == "Everyone was pleased | Your map was not true | 3 trials and 1 audience, with par at 24"
 }
 
 test "the rules open and close, and shortcuts don't reach through them" {
